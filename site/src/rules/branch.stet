@@ -1,0 +1,34 @@
+// Where the player's branch stands.
+import json { Json }
+import ./answers { Answer }
+import ./bureaucracy { Desk, Favour, Rule }
+import ./calendar
+import ./certificate { Certificate }
+import ./classifications { Classification }
+import ./departments { Department }
+
+// A certificate's serial number is its place in `certificates`. The clerks loathe each other, so
+// there's only ever one friend.
+pub data Branch {
+  today: Int = calendar.first_day,
+  classification: Classification = :office,
+  friend: Department? = none,
+  certificates: List<Certificate> = [],
+}
+
+// Page one has the answers, and page two the serial numbers of the enclosed certificates.
+pub data Form { department: Department, answers: List<Answer> = [], enclosures: List<Int> = [] }
+
+pub Form is Json
+
+pub fn Branch.is_reinstated(self) -> Bool {
+  @certificates.any(certificate => certificate.issuer == :payroll)
+}
+
+pub fn Branch.enjoys(self, desk: Desk, favour: Favour) -> Bool {
+  @friend == desk.department and desk.favour == favour
+}
+
+pub fn Branch.is_excused(self, desk: Desk, rule: Rule) -> Bool {
+  rule.exempts == @classification or @enjoys(desk, :overlooks(rule.demand))
+}

@@ -1,0 +1,37 @@
+// The rules of one bureaucracy, which never change during a case.
+import ./answers { Answer, Topic }
+import ./classifications { Classification }
+import ./departments { Department }
+
+// A department wants another's certificate enclosed, or a certain answer on the form.
+pub type Demand = approval(Department) | answer(Answer)
+
+// A rule that exempts a classification is a loophole.
+pub data Rule { demand: Demand, exempts: Classification? = none }
+
+// What a clerk will do for a friend.
+pub type Favour = overlooks(Demand) | loses_copy | extra_ink | sympathy
+
+pub const extra_ink_days = 3
+
+// One department's part in a bureaucracy.
+pub data Desk {
+  department: Department,
+  questions: List<Topic> = [],
+  rules: List<Rule> = [],
+  valid_days: u8 = 5,
+  copies_to: Department? = none,
+  favour: Favour = :sympathy,
+}
+
+pub data Bureaucracy { desks: List<Desk> }
+
+pub fn Bureaucracy.desk(self, department: Department) -> read Desk? {
+  claim if result is some(desk) {
+    desk.department == department and @desks.has(desk)
+  } else {
+    every desk in @desks { desk.department != department }
+  }
+
+  @desks.first_where(desk => desk.department == department)
+}
