@@ -1,0 +1,21 @@
+import ./bureaucracy { Bureaucracy }
+import ./moves { Move, replay }
+
+// A bureaucracy, together with a way through it. The page only ever plays a Case.
+pub type Case { pub readonly bureaucracy: Bureaucracy, pub readonly route: List<Move> }
+  claim replay(@bureaucracy, @route).is_reinstated()
+
+// Returns none unless the route works when it's played by the same rules as the player's moves.
+pub fn Case.checked(take bureaucracy: Bureaucracy, take route: List<Move>) -> Case? {
+  claim (result is not none) == replay(bureaucracy, route).is_reinstated()
+
+  if not replay(bureaucracy, route).is_reinstated() { return none }
+  Case { bureaucracy, route }
+}
+
+// The day on which the route gets the branch reinstated.
+pub fn Case.par(self) -> Int {
+  certificates = replay(@bureaucracy, @route).certificates
+  payslip = certificates.first_where(it => it.issuer == :payroll) else panic("the route works")
+  payslip.issued_on
+}

@@ -1,0 +1,89 @@
+// A branch makes one move a day.
+import json { Json }
+import ./branch { Branch, Form }
+import ./bureaucracy { Bureaucracy, Desk, extra_ink_days }
+import ./certificate { Certificate }
+import ./classifications { Classification }
+import ./departments { Department }
+import ./regulations { is_in_order, really_fails }
+import ./review { Objection, objections }
+
+pub type Move = send(Form) | befriend(Department) | reclassify(Classification) | wait
+
+pub Move is Json
+
+// A form that's sent to a department that this bureaucracy doesn't have goes unanswered.
+pub type Reply = approved(Certificate) | rejected(List<Objection>) | no_reply
+
+pub fn play(edit branch: Branch, bureaucracy: Bureaucracy, move: Move) -> ignorable Reply {
+  claim if move is :send(form) and bureaucracy.desk(form.department) is some(desk) {
+    is_fair(desk, old branch, form, result)
+  } else {
+    result == :no_reply
+  }
+
+  // No move alters or withdraws a certificate, and only an approval adds one.
+  claim if result is :approved(certificate) {
+    branch.certificates == old branch.certificates + [certificate]
+  } else {
+    branch.certificates == old branch.certificates
+  }
+
+  claim branch.today > old branch.today
+
+  var reply = Reply.no_reply
+  match move {
+    :send(form) => if bureaucracy.desk(form.department) is some(desk) {
+      reply = decide(desk, branch, form)
+    }
+    :befriend(department) => branch.friend = department
+    :reclassify(classification) => branch.classification = classification
+    :wait => {}
+  }
+
+  if reply is :approved(certificate) { branch.certificates.push(certificate) }
+  branch.today = branch.classification.day_after(branch.today)
+  reply
+}
+
+// A form that's in order is approved as it was filled in. Any other is rejected for true reasons.
+spec fn is_fair(desk: Desk, branch: Branch, form: Form, reply: Reply) -> Bool {
+  match reply {
+    :approved(certificate) => is_in_order(desk, branch, form)
+      and certificate.issuer == form.department
+      and certificate.issued_on == branch.today
+      and certificate.answers == form.answers
+    :rejected(reasons) => not reasons.is_empty()
+      and every reason in reasons { really_fails(desk, branch, form, reason) }
+    :no_reply => false
+  }
+}
+
+fn decide(desk: Desk, branch: Branch, form: Form) -> Reply {
+  reasons = objections(desk, branch, form)
+  if not reasons.is_empty() { return :rejected(reasons) }
+
+  :approved(Certificate {
+    issuer: desk.department,
+    issued_on: branch.today,
+    days: days_granted(desk, branch),
+    answers: form.answers,
+    copied_to: copy_recipient(desk, branch),
+  })
+}
+
+pub fn days_granted(desk: Desk, branch: Branch) -> Size {
+  Int(desk.valid_days) + (if branch.enjoys(desk, :extra_ink) { extra_ink_days } else { 0 })
+}
+
+pub fn copy_recipient(desk: Desk, branch: Branch) -> Department? {
+  if branch.enjoys(desk, :loses_copy) { none } else { desk.copies_to }
+}
+
+// Where a new branch stands after these moves.
+pub fn replay(bureaucracy: Bureaucracy, moves: [Move]) -> Branch {
+  var branch = Branch {}
+  for move in moves { play(edit branch, bureaucracy, move) }
+
+  branch
+}
