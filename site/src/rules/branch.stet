@@ -1,7 +1,7 @@
 // Where the player's branch stands.
 import json { Json }
 import ./answers { Answer }
-import ./bureaucracy { Desk, Favour, Rule }
+import ./bureaucracy { Demand, Desk, Favour, Rule }
 import ./calendar
 import ./certificate { Certificate }
 import ./classifications { Classification }
@@ -31,4 +31,19 @@ pub fn Branch.enjoys(self, desk: Desk, favour: Favour) -> Bool {
 
 pub fn Branch.is_excused(self, desk: Desk, rule: Rule) -> Bool {
   rule.exempts == @classification or @enjoys(desk, :overlooks(rule.demand))
+}
+
+// The serial numbers of the valid certificates from one department, oldest first.
+pub fn Branch.valid_from(self, issuer: Department) -> List<Int> {
+  var serials = List<Int>()
+  for serial, certificate in @certificates {
+    if certificate.issuer == issuer and certificate.is_valid_on(@today) { serials.push(serial) }
+  }
+
+  serials
+}
+
+// The demands that bind this branch today.
+pub fn Branch.demands_at(self, desk: Desk) -> List<Demand> {
+  desk.rules.filter(rule => not @is_excused(desk, rule)).map(rule => rule.demand)
 }

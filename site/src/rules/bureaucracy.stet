@@ -35,3 +35,21 @@ pub fn Bureaucracy.desk(self, department: Department) -> read Desk? {
 
   @desks.first_where(desk => desk.department == department)
 }
+
+// The departments whose certificates this desk asks for.
+pub fn Desk.wants(self) -> List<Department> {
+  @rules.filter_map(rule => if rule.demand is :approval(issuer) { some(issuer) } else { none })
+}
+
+pub fn Desk.insists_on(self) -> List<Answer> {
+  @rules.filter_map(rule => if rule.demand is :answer(answer) { some(answer) } else { none })
+}
+
+pub fn Desk.can_waive(self, rule: Rule) -> Bool {
+  rule.exempts is not none or @favour == :overlooks(rule.demand)
+}
+
+// The classifications that open a loophole somewhere.
+pub fn Bureaucracy.offers(self) -> List<Classification> {
+  Classification.all.filter(it => @desks.any(desk => desk.rules.any(rule => rule.exempts == it)))
+}

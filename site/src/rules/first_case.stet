@@ -46,18 +46,18 @@ const desks: List<Desk> = [
 ]
 
 const route: List<Move> = [
-  :reclassify(:ship),
-  :send(Form { department: :maps, answers: [:at_sea] }),
   :befriend(:fire),
   :send(Form { department: :fire, answers: [:three] }),
-  :send(Form { department: :census, answers: [:none_living], enclosures: [0] }),
+  :reclassify(:ship),
+  :send(Form { department: :maps, answers: [:at_sea] }),
+  :send(Form { department: :census, answers: [:none_living], enclosures: [1] }),
   :send(Form { department: :registry, answers: [:last_tuesday, :paperclips], enclosures: [2] }),
-  :send(Form { department: :payroll, answers: [:three, :last_tuesday], enclosures: [1, 3] }),
+  :send(Form { department: :payroll, answers: [:three, :last_tuesday], enclosures: [0, 3] }),
 ]
 
 // A constant is worked out at build time, so a route that didn't work would stop the build.
 pub const first_case = Case.checked(Bureaucracy { desks }, route) else panic("the route must work")
 
-expect first_case.par() == 9
+expect first_case.par() == 7
 expect Case.checked(Bureaucracy { desks }, route[..6]) is none
 expect Case.checked(Bureaucracy { desks }, route[1..]) is none

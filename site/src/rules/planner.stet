@@ -1,0 +1,113 @@
+// Looks for a route to reinstatement. This is a beam search, so it can miss a route, and one that
+// it finds needn't be the shortest. Nothing trusts it: Case.checked replays whatever it proposes.
+import ./answers { Answer }
+import ./branch { Branch }
+import ./bureaucracy { Bureaucracy }
+import ./departments { Department }
+import ./moves { Move, play }
+import ./options { useful_moves }
+
+const beam_width = 24
+
+type Attempt { branch: Branch, moves: List<Move> = [] }
+
+pub fn find_route(bureaucracy: Bureaucracy, start: Branch, most_moves: Int) -> List<Move>? {
+  var beam: List<Attempt> = [Attempt { branch: start }]
+  for _ in 0..most_moves {
+    next = successors(bureaucracy, beam)
+    winners = next.filter(attempt => attempt.branch.is_reinstated())
+    if winners.min_by(attempt => attempt.branch.today) is some(winner) { return winner.moves }
+    beam = most_promising(bureaucracy, next)
+  }
+
+  none
+}
+
+fn successors(bureaucracy: Bureaucracy, beam: [Attempt]) -> List<Attempt> {
+  var next = List<Attempt>()
+  for attempt in beam {
+    for move in useful_moves(bureaucracy, attempt.branch) {
+      var branch = attempt.branch
+      play(edit branch, bureaucracy, move)
+      next.push(Attempt { branch, moves: attempt.moves + [move] })
+    }
+  }
+
+  next
+}
+
+// Attempts that differ only in how fresh their papers are would crowd out real alternatives, so
+// only the best of each kind is kept.
+fn most_promising(bureaucracy: Bureaucracy, attempts: [Attempt]) -> List<Attempt> {
+  costs = attempts.map(attempt => cost(bureaucracy, attempt.branch))
+  var beam = List<Attempt>(), kinds = Set<List<Int>>()
+  for index in List.filled_by(attempts.size, i => i).sorted_by(i => costs[i]) {
+    if beam.size == beam_width { break }
+    if kinds.add(kind_of(attempts[index].branch)) { beam.push(attempts[index]) }
+  }
+
+  beam
+}
+
+fn kind_of(branch: Branch) -> List<Int> {
+  var papers = List<Int>()
+  for certificate in branch.certificates {
+    if not certificate.is_valid_on(branch.today) { continue }
+    answers = certificate.answers.sum(answer => 1 << Int(answer))
+    papers.push(answers * Department.all.size + Int(certificate.issuer))
+  }
+
+  papers.sorted() + [Int(branch.classification), branch.friend.map(it => Int(it)) else -1]
+}
+
+// Lower is better: first the work that's left, then the date, then how much validity is in hand.
+fn cost(bureaucracy: Bureaucracy, branch: Branch) -> (Int, Int, Int) {
+  var errands = List<Errand>()
+  add_errands(edit errands, bureaucracy, branch, :payroll, [])
+  (errands.size, branch.today, -branch.certificates.sum(it => it.days_left(branch.today)))
+}
+
+type Errand = fetch(Department, List<Answer>) | get_excused(Department)
+
+// Lists what has to be done to hold a certificate from `issuer` that agrees with `wanted`. It
+// takes no account of expiry or carbon copies, so it's only a guide.
+fn add_errands(
+  edit errands: List<Errand>,
+  bureaucracy: Bureaucracy,
+  branch: Branch,
+  issuer: Department,
+  wanted: [Answer],
+) {
+  desk = bureaucracy.desk(issuer) else return
+  var answers = wanted.filter(answer => desk.questions.has(answer.topic))
+  if errands.has(:fetch(issuer, answers)) or holds(branch, issuer, answers) { return }
+  errands.push(:fetch(issuer, answers))
+
+  for rule in desk.rules {
+    if branch.is_excused(desk, rule) { continue }
+    :answer(insisted) = rule.demand else continue
+    if answers.any(it => it.contradicts(insisted)) {
+      errands.push(:get_excused(issuer))
+    } else if not answers.has(insisted) {
+      answers.push(insisted)
+    }
+  }
+
+  for rule in desk.rules {
+    if branch.is_excused(desk, rule) { continue }
+    :approval(other) = rule.demand else continue
+    if desk.can_waive(rule) {
+      errands.push(:get_excused(issuer))
+    } else {
+      add_errands(edit errands, bureaucracy, branch, other, answers)
+    }
+  }
+}
+
+fn holds(branch: Branch, issuer: Department, wanted: [Answer]) -> Bool {
+  branch.certificates.any(certificate => {
+    certificate.issuer == issuer
+      and certificate.is_valid_on(branch.today)
+      and not certificate.answers.any(answer => wanted.any(it => it.contradicts(answer)))
+  })
+}
