@@ -1,0 +1,71 @@
+import ./departments { Department }
+import ./moves { Move }
+
+fn number(size: Int, index: Int) -> CaseNumber { CaseNumber(size * 1000 + index) }
+
+// The departments that `start` has to hear from first, directly or through others.
+fn waits_for(bureaucracy: Bureaucracy, start: Department) -> List<Department> {
+  var found: List<Department> = []
+  for _ in bureaucracy.desks {
+    for desk in bureaucracy.desks {
+      if desk.department != start and not found.has(desk.department) { continue }
+      for other in desk.wants() {
+        if not found.has(other) { found.push(other) }
+      }
+    }
+  }
+
+  found
+}
+
+test "a case has the size that its number says, and is as tangled as the brief promises" {
+  set_time_limit(120s)
+  for size in 4..=8 {
+    for index in [0, 1, 2, 3, 500, 999] {
+      case = case_for(number(size, index))
+      desks = case.bureaucracy.desks
+      expect desks.size == size and Set.of(desks.map(it => it.department)).size == size
+      expect desks.all(desk => not desk.wants().is_empty())
+      expect desks.all(desk => desk.wants().all(it => case.bureaucracy.desk(it) is not none))
+      expect desks.all(desk => desk.insists_on().all(it => desk.questions.has(it.topic)))
+      expect desks[..2].all(it => waits_for(case.bureaucracy, it.department).has(it.department))
+      expect has_contradiction(desks.flat_map(desk => desk.insists_on()))
+      expect case.route.any(move => move is :befriend(_))
+      expect case.route.any(move => move is :reclassify(_))
+    }
+  }
+}
+
+// The page has a control for each of these moves, and for no others.
+fn can_be_made_in_page(bureaucracy: Bureaucracy, move: Move) -> Bool {
+  match move {
+    :send(form) => bureaucracy.desk(form.department)?.questions == form.answers.map(it => it.topic)
+    :befriend(department) => bureaucracy.desk(department) is not none
+    :reclassify(it) => it == :office or bureaucracy.offers().has(it)
+    :wait => true
+  }
+}
+
+test "a route asks only for moves that the page offers" {
+  set_time_limit(120s)
+  for size in 4..=8 {
+    for index in 10..14 {
+      case = case_for(number(size, index))
+      expect case.route.all(move => can_be_made_in_page(case.bureaucracy, move))
+    }
+  }
+}
+
+test "a number always gives the same case, and its neighbour another" {
+  expect case_for(6001) == case_for(6001)
+  expect case_for(6001) != case_for(6002)
+  expect case_for(1) == first_case
+}
+
+// A saved game is only a number and some moves, so changing the generator would scramble it.
+test "case 6001 is what it has always been" {
+  case = case_for(6001)
+  expect case.bureaucracy.desks.map(it => it.department)
+    == [:legal, :fire, :morale, :archives, :census, :payroll]
+  expect case.par() == 10
+}
