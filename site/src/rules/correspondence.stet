@@ -1,0 +1,113 @@
+// The long fax. It's worked out from the player's steps, which are all that's saved.
+import json { Json }
+import ./answers { Answer }
+import ./branch { Branch, Form }
+import ./bureaucracy { Bureaucracy }
+import ./calendar
+import ./classifications { Classification }
+import ./departments { Department }
+import ./moves { Move, Reply, play }
+import ./review { Objection }
+
+// Asking for page two takes no time. Its lines are saved so that they needn't be searched for
+// again.
+pub type Step = move(Move) | page_two(List<Move>)
+
+pub Step is Json
+
+pub type Letter =
+  | deletion
+  | smudge
+  | certificate(serial: Int)
+  | rejection(Form, List<Objection>)
+  | friendship(friend: Department, jilted: Department?)
+  | reclassification(Classification)
+  | silence
+  | lost_day(Classification)
+  | page_two(List<Move>)
+
+pub data Sheet { day: Int, letter: Letter }
+
+// An answer that a department has turned out to insist on.
+pub data Note { department: Department, answer: Answer }
+
+pub Note is Json
+
+pub type Correspondence { pub readonly branch: Branch, pub readonly sheets: List<Sheet> }
+
+// Any steps after reinstatement are ignored.
+pub fn Correspondence.new(bureaucracy: Bureaucracy, steps: [Step]) -> Correspondence {
+  day = calendar.first_day
+  var fax = Correspondence {
+    branch: Branch {},
+    sheets: [Sheet { day, letter: :smudge }, Sheet { day, letter: :deletion }],
+  }
+
+  for step in steps {
+    if fax.branch.is_reinstated() { break }
+    match step {
+      :move(move) => fax.record(bureaucracy, move)
+      :page_two(lines) => fax.sheets.push(Sheet { day: fax.branch.today, letter: :page_two(lines) })
+    }
+  }
+
+  fax
+}
+
+fn Correspondence.record(edit self, bureaucracy: Bureaucracy, move: Move) {
+  before = @branch
+  reply = play(edit @branch, bureaucracy, move)
+  @sheets.push(Sheet { day: before.today, letter: letter_for(before, move, reply) })
+  if @branch.is_reinstated() { return }
+  for day in before.today + 1..@branch.today {
+    @sheets.push(Sheet { day, letter: :lost_day(@branch.classification) })
+  }
+}
+
+fn letter_for(before: Branch, move: Move, reply: Reply) -> Letter {
+  match move {
+    :send(form) => match reply {
+      :approved(_) => :certificate(before.certificates.size)
+      :rejected(objections) => :rejection(form, objections)
+      :no_reply => :silence
+    }
+    :befriend(friend) =>
+      :friendship(friend, if before.friend == friend { none } else { before.friend })
+    :reclassify(classification) => :reclassification(classification)
+    :wait => :silence
+  }
+}
+
+// The day that the branch was reinstated, if it has been.
+pub fn Correspondence.pay_day(self) -> Int? {
+  @branch.certificates.first_where(it => it.issuer == :payroll)?.issued_on
+}
+
+pub fn Correspondence.rejection_count(self) -> Int {
+  @sheets.count(it => it.letter is :rejection(_, _))
+}
+
+pub fn Correspondence.page_two_count(self) -> Int { @sheets.count(it => it.letter is :page_two(_)) }
+
+// A form doesn't say what its department insists on. That comes out in a rejection, or from a
+// friend.
+pub fn Correspondence.notes(self, bureaucracy: Bureaucracy) -> List<Note> {
+  var notes = List<Note>()
+  for desk in bureaucracy.desks {
+    for answer in desk.insists_on() {
+      note = Note { department: desk.department, answer }
+      if @sheets.any(sheet => reveals(sheet.letter, note)) { notes.push(note) }
+    }
+  }
+
+  notes
+}
+
+fn reveals(letter: Letter, note: Note) -> Bool {
+  match letter {
+    :friendship(friend, _) => friend == note.department
+    :rejection(form, objections) =>
+      form.department == note.department and objections.has(:unmet(:answer(note.answer)))
+    else => false
+  }
+}
