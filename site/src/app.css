@@ -1,0 +1,44 @@
+.game {
+  --room: #20302f;
+  display: grid;
+  grid-template-rows: auto minmax(0, 1fr);
+  height: 100dvh;
+  color: var(--ink);
+  background: radial-gradient(120% 90% at 50% 0, #ffffff17, #0000 70%), var(--room);
+  transition: background-color 1.2s;
+}
+
+.as-ship { --room: #15293f }
+.as-museum { --room: #3c1a20 }
+.as-monastery { --room: #2f261e }
+.as-wetland { --room: #23321b }
+
+header {
+  display: flex;
+  flex-wrap: wrap;
+  align-items: center;
+  gap: 8px 20px;
+  padding: 10px 20px;
+  color: var(--chalk);
+}
+
+h1 { margin: 0; font: italic 700 24px/1.2 var(--font-heading); color: inherit }
+
+.date { margin: 0; font: 700 16px var(--typewriter); color: #f2c96b }
+
+nav { display: flex; flex-wrap: wrap; gap: 6px; margin-inline-start: auto }
+
+nav button { color: var(--chalk); background: #ffffff12; border-color: #ffffff38; box-shadow: none }
+nav button:hover { background: #ffffff2b }
+
+main {
+  display: grid;
+  grid-template: "fax room desk" minmax(0, 1fr) / clamp(290px, 24vw, 400px) minmax(0, 1fr) clamp(330px, 27vw, 440px);
+  gap: 16px;
+  width: 100%;
+  max-width: 1800px;
+  margin: 0 auto;
+  padding: 0 20px;
+}
+
+.fax { grid-area: fax; min-height: 0 }

@@ -1,0 +1,32 @@
+// The page's state. Only the case number and the steps are saved, and the rest follows from them.
+import json { Json }
+import storage
+import ./rules/correspondence { Correspondence, Step }
+import ./rules/generator { CaseNumber, case_for }
+import ./rules/moves { Move }
+
+data Saved { case_number: CaseNumber = 1, steps: List<Step> = [] }
+
+Saved is Json
+
+// About as long as a sheet takes to come out of the machine.
+const printing_time = 700ms
+
+live saved = storage.slot("kindly-resend-page-two", Saved {})
+
+pub live case_number = @saved.value.case_number
+live case = case_for(@case_number)
+pub live bureaucracy = @case.bureaucracy
+pub live fax = Correspondence(@bureaucracy, @saved.value.steps)
+pub live branch = @fax.branch
+pub live is_printing = take_step.running
+
+pub fn make_move(move: Move) { take_step(:move(move)) }
+
+// The line is busy while a sheet prints, so a double click doesn't cost two days.
+action take_step(step: Step) {
+  skip if running
+
+  @saved.change(it => it.steps.push(step))
+  await sleep(printing_time)
+}

@@ -1,0 +1,10 @@
+// Steps and questions that the page tests share.
+import test_tabs { BrowserTab, css, wait }
+
+// Presses a button that uses the fax machine, and lets the reply print.
+pub fn press(tab: BrowserTab, label: Str) {
+  tab.click(label)
+  wait(1s)
+}
+
+pub fn date(tab: BrowserTab) -> Text { tab.texts(css(".date")).join("") }

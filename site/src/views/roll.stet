@@ -1,0 +1,25 @@
+// The near end of the fax, where it can be read. The newest sheet is the one in the machine.
+import ../game
+import ./letters { Contents }
+
+pub view Roll() {
+  live newest = game.fax.sheets.size - 1
+
+  <section class="machine" class.printing={game.is_printing} aria-label="Fax machine">
+    <div class="casing" aria-hidden="true">
+      <span class="maker">"Telefaxomat 900"</span>
+      <span class="display">
+        if game.is_printing { "RECEIVING" } else { "READY" }
+      </span>
+      <span class="keypad"></span>
+      <span class="lamp"></span>
+    </div>
+    <div id="roll" class="roll" role="log" aria-label="Correspondence" tabindex="0">
+      for index, sheet in reverse game.fax.sheets key index {
+        <div id="sheet-{index}" class="sheet" class.newest={index == @newest}>
+          <div class="feed"><Contents sheet={sheet}/></div>
+        </div>
+      }
+    </div>
+  </section>
+}
