@@ -42,3 +42,7 @@ main {
 }
 
 .fax { grid-area: fax; min-height: 0 }
+
+.room, .desk { display: grid; align-content: start; gap: 12px; padding-bottom: 16px; overflow-y: auto; scrollbar-width: thin; scrollbar-color: #fff5 #0000 }
+.room { grid-area: room }
+.desk { grid-area: desk }

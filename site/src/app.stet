@@ -1,8 +1,12 @@
 import ./game
 import ./rules/calendar { weekday_of }
+import ./rules/departments { Department }
+import ./views/board { Board }
 import ./views/roll { Roll }
 
 view Page() {
+  var selected = Department.payroll
+
   <div class="game light as-{game.branch.classification.name}">
     <header>
       <h1>"Kindly Resend Page Two"</h1>
@@ -13,6 +17,7 @@ view Page() {
     </header>
     <main>
       <div class="fax"><Roll/></div>
+      <div class="room"><Board selected={@selected} on.select={@selected = value}/></div>
     </main>
   </div>
 }

@@ -1,4 +1,5 @@
 import icons { Drawing }
+import ../rules/classifications { Classification }
 import ../rules/departments { Department }
 
 pub table of_department(department: Department) -> Drawing {
@@ -12,4 +13,12 @@ pub table of_department(department: Department) -> Drawing {
   :stationery => icons.paperclip
   :legal      => icons.scale
   :morale     => icons.sun
+}
+
+pub table of_classification(classification: Classification) -> Drawing {
+  :office    => icons.building_2
+  :ship      => icons.ship
+  :museum    => icons.landmark
+  :monastery => icons.bell
+  :wetland   => icons.bird
 }

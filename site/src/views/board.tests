@@ -1,0 +1,28 @@
+import test_tabs { css, open_tab }
+
+with test_tabs
+
+test "the board has a string for each approval that's wanted, and each carbon copy" {
+  tab = open_tab("/")
+  expect tab.texts(css(".index-card b")) == ["Maps", "Census", "Registry", "Fire", "Payroll"]
+  links = [
+    "registry to maps",
+    "maps to census",
+    "census to registry",
+    "payroll to fire",
+    "registry to payroll",
+    "fire to payroll",
+  ]
+  expect tab.count(css(".demand")) == links.size
+  for link in links { expect tab.count(css(".demand[data-link='{link}']")) == 1 }
+
+  expect tab.attribute(css(".carbon"), "data-link") == "census to fire"
+  expect tab.count(css(".demand circle")) == 2
+}
+
+test "choosing a department lights up what it wants" {
+  tab = open_tab("/")
+  expect tab.count(css(".demand.lit")) == 2
+  tab.click("Census")
+  expect tab.attribute(css(".demand.lit"), "data-link") == "maps to census"
+}
