@@ -2,6 +2,7 @@ import ./game
 import ./rules/calendar { weekday_of }
 import ./rules/departments { Department }
 import ./views/board { Board }
+import ./views/form { Application }
 import ./views/roll { Roll }
 
 view Page() {
@@ -18,6 +19,9 @@ view Page() {
     <main>
       <div class="fax"><Roll/></div>
       <div class="room"><Board selected={@selected} on.select={@selected = value}/></div>
+      <div class="desk">
+        if game.bureaucracy.desk(@selected) is some(desk) { <Application desk={desk}/> }
+      </div>
     </main>
   </div>
 }

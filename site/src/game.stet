@@ -1,9 +1,13 @@
 // The page's state. Only the case number and the steps are saved, and the rest follows from them.
 import json { Json }
 import storage
+import ./rules/answers { Answer }
+import ./rules/bureaucracy { Desk }
 import ./rules/correspondence { Correspondence, Step }
+import ./rules/departments { Department }
 import ./rules/generator { CaseNumber, case_for }
 import ./rules/moves { Move }
+import ./rules/paperwork { Paperwork }
 
 data Saved { case_number: CaseNumber = 1, steps: List<Step> = [] }
 
@@ -19,7 +23,22 @@ live case = case_for(@case_number)
 pub live bureaucracy = @case.bureaucracy
 pub live fax = Correspondence(@bureaucracy, @saved.value.steps)
 pub live branch = @fax.branch
+pub live notes = @fax.notes(@bureaucracy)
 pub live is_printing = take_step.running
+
+pub var paperwork = Paperwork()
+
+pub fn declare(reader: Department, answer: Answer) { @paperwork.declare(reader, answer) }
+
+pub fn enclose(reader: Department, issuer: Department, serial: Int?) {
+  @paperwork.enclose(reader, issuer, serial)
+}
+
+pub fn send_form(desk: Desk) {
+  if @is_printing { return }
+  make_move(:send(@paperwork.form(@branch, desk)))
+  @paperwork.clear_enclosures(desk.department)
+}
 
 pub fn make_move(move: Move) { take_step(:move(move)) }
 
@@ -28,5 +47,6 @@ action take_step(step: Step) {
   skip if running
 
   @saved.change(it => it.steps.push(step))
+  Window.scroll("roll", 0, 0)
   await sleep(printing_time)
 }

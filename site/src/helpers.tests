@@ -8,3 +8,13 @@ pub fn press(tab: BrowserTab, label: Str) {
 }
 
 pub fn date(tab: BrowserTab) -> Text { tab.texts(css(".date")).join("") }
+
+pub fn send(tab: BrowserTab, department: Str, answers: [Str] = []) {
+  tab.click(department)
+  for answer in answers { tab.click(answer) }
+
+  press(tab, "Fax it to {department}")
+}
+
+// What the newest sheet objects to.
+pub fn objections(tab: BrowserTab) -> List<Text> { tab.texts(css(".newest .objections li")) }

@@ -1,0 +1,143 @@
+// One department's application form.
+import icons { Icon }
+import ../game
+import ../rules/answers { Topic }
+import ../rules/bureaucracy { Desk, Rule }
+import ../rules/departments { Department }
+import ../rules/moves { copy_recipient, days_granted }
+import ../words/wording
+import ./emblems
+
+pub view Application(desk: Desk) {
+  live department = desk.department
+
+  <form
+    class="from-{@department.name}"
+    aria-label="Application form"
+    on.submit={game.send_form(desk)}
+  >
+    <header>
+      <Icon name={emblems.of_department(@department)}/>
+      <div>
+        <h2>{@department.title}</h2>
+        <p class="terms">{terms(desk)}</p>
+      </div>
+    </header>
+    <h3 class="caption">"Page one: what you declare"</h3>
+    for topic in desk.questions { <Question desk={desk} topic={topic}/> }
+    <h3 class="caption">"Page two: what you enclose"</h3>
+    for i, rule in desk.rules key i {
+      if rule.demand is :approval(issuer) { <Enclosure desk={desk} rule={rule} issuer={issuer}/> }
+    }
+    <CarbonCopies reader={@department}/>
+    <button class="primary" aria-disabled={game.is_printing}>
+      "Fax it to {@department.label}"
+    </button>
+  </form>
+}
+
+fn terms(desk: Desk) -> Text {
+  if desk.department == :payroll { return "Issues the Payslip, which reinstates your branch." }
+  validity = wording.days(days_granted(desk, game.branch))
+  copies = copy_recipient(desk, game.branch).map(it => ", with a carbon copy to {it.label}") else ""
+  "Issues the {desk.department.certificate}, valid for {validity}{copies}."
+}
+
+view Question(desk: Desk, topic: Topic) {
+  live chosen = game.paperwork.answer(game.branch, desk.department, topic)
+  live classification = game.branch.classification
+
+  <fieldset>
+    <legend>{topic.label}</legend>
+    <div class="boxes">
+      for answer in topic.answers() {
+        <label>
+          <input
+            type="radio"
+            name="answer-{topic.name}"
+            checked={answer == @chosen}
+            on.change={game.declare(desk.department, answer)}
+          />
+          {answer.label}
+        </label>
+      }
+    </div>
+    if @classification.oath is some(oath) and oath.topic == topic {
+      <p class="pencil">"As {@classification.label}, we must say “{oath.label}”."</p>
+    }
+    for note in game.notes key note.answer.name + note.department.name {
+      if note.department == desk.department and note.answer.topic == topic {
+        is_waived = not game.branch.demands_at(desk).has(:answer(note.answer))
+        <p class="pencil">
+          "They insist on “{note.answer.label}”"
+          if is_waived { ", but that's waived for us." } else { "." }
+        </p>
+      }
+    }
+  </fieldset>
+}
+
+view Enclosure(desk: Desk, rule: Rule, issuer: Department) {
+  live valid = game.branch.valid_from(issuer)
+  live chosen = game.paperwork.enclosure(game.branch, desk, issuer)
+  live is_excused = game.branch.is_excused(desk, rule)
+
+  <fieldset class="enclosure from-{issuer.name}">
+    <legend class.struck={@is_excused}>"{issuer.certificate}, from {issuer.label}"</legend>
+    if @is_excused {
+      <p class="pencil waived">"Waived for us."</p>
+    } else if @valid.is_empty() {
+      <p class="pencil lacking">"We have no valid one. {ways_round(desk, rule)}"</p>
+    }
+    for serial in @valid {
+      certificate = game.branch.certificates.get(serial) else continue
+      <label class="slip">
+        <input
+          type="radio"
+          name="enclosure-{issuer.name}"
+          aria-label="Enclose {wording.number(serial)}"
+          aria-describedby="slip-{serial}"
+          checked={@chosen == serial}
+          on.change={game.enclose(desk.department, issuer, serial)}
+        />
+        <span id="slip-{serial}">
+          <b>"{wording.number(serial)}, to day {certificate.last_day()}. "</b>
+          {wording.declarations(certificate.answers)}
+        </span>
+      </label>
+    }
+    if not @valid.is_empty() {
+      <label class="nothing">
+        <input
+          type="radio"
+          name="enclosure-{issuer.name}"
+          aria-label="Enclose nothing from {issuer.label}"
+          checked={@chosen is none}
+          on.change={game.enclose(desk.department, issuer, none)}
+        />
+        "Enclose nothing"
+      </label>
+    }
+  </fieldset>
+}
+
+fn ways_round(desk: Desk, rule: Rule) -> Text {
+  if rule.exempts is some(classification) { return "It's waived for {classification.label}." }
+  if desk.can_waive(rule) { "It's waived for a friend." } else { "" }
+}
+
+view CarbonCopies(reader: Department) {
+  live copies = game.branch.certificates.filter(
+    it => it.copied_to == reader and it.is_valid_on(game.branch.today)
+  )
+
+  if not @copies.is_empty() {
+    <h3 class="caption">"Already on their desk"</h3>
+    for certificate in @copies key certificate.issued_on {
+      <p class="carbon-copy">
+        <b>"Carbon copy from {certificate.issuer.label}, to day {certificate.last_day()}. "</b>
+        {wording.declarations(certificate.answers)}
+      </p>
+    }
+  }
+}

@@ -1,0 +1,46 @@
+import test_tabs { css, open_tab }
+import ../helpers { date, objections, send }
+
+with test_tabs
+
+test "applying to Payroll straight away is rejected for both missing certificates" {
+  tab = open_tab("/")
+  send(tab, "Payroll")
+  expect objections(tab) == [
+    "No valid Proof of Existence from Registry was enclosed.",
+    "No valid Notice of No Fire from Fire was enclosed.",
+  ]
+  expect tab.is_visible("You declared Staff: Three · Founded: 1987")
+  expect tab.is_visible("Kindly resend page two.")
+  expect date(tab) == "Day 2, Tuesday"
+}
+
+test "a form states its terms, and how to get round a circle" {
+  tab = open_tab("/")
+  tab.click("Census")
+  expect tab.texts(css(".terms"))
+    == ["Issues the Return of Heads, valid for 3 days, with a carbon copy to Fire."]
+  expect tab.texts(css(".pencil")) == ["We have no valid one."]
+  tab.click("Maps")
+  expect tab.texts(css(".pencil")) == ["We have no valid one. It's waived for a ship."]
+  tab.click("Fire")
+  expect tab.texts(css(".pencil")) == ["We have no valid one. It's waived for a friend."]
+}
+
+test "what a rejection reveals is pencilled on that department's form alone" {
+  tab = open_tab("/")
+  send(tab, "Census", ["Migratory"])
+  expect objections(tab).last() == "Staff must be declared as “None living”."
+  expect tab.is_visible("They insist on “None living”.")
+  tab.click("Fire")
+  expect not tab.is_visible("They insist on “None living”.")
+}
+
+test "a half-filled form is still there after a look at another" {
+  tab = open_tab("/")
+  tab.click("Migratory")
+  tab.click("Census")
+  expect tab.is_checked("Three") and not tab.is_checked("Migratory")
+  tab.click("Payroll")
+  expect tab.is_checked("Migratory") and not tab.is_checked("Three")
+}
