@@ -2,11 +2,20 @@ import ./game
 import ./rules/calendar { weekday_of }
 import ./rules/departments { Department }
 import ./views/board { Board }
-import ./views/form { Application }
+import ./views/folder { Divider, Folder }
 import ./views/roll { Roll }
 
 view Page() {
   var selected = Department.payroll
+  var divider = Divider.form
+
+  // A new case may not have the department that was selected, but it always has Payroll.
+  live desk = game.bureaucracy.desk(@selected) else game.bureaucracy.desk(:payroll)
+
+  fn open_form(department: Department) {
+    @selected = department
+    @divider = :form
+  }
 
   <div class="game light as-{game.branch.classification.name}">
     <header>
@@ -18,9 +27,11 @@ view Page() {
     </header>
     <main>
       <div class="fax"><Roll/></div>
-      <div class="room"><Board selected={@selected} on.select={@selected = value}/></div>
+      <div class="room">
+        <Board selected={@desk?.department else :payroll} on.select={open_form(value)}/>
+      </div>
       <div class="desk">
-        if game.bureaucracy.desk(@selected) is some(desk) { <Application desk={desk}/> }
+        if @desk is some(desk) { <Folder desk={desk} divider={edit @divider}/> }
       </div>
     </main>
   </div>

@@ -18,3 +18,22 @@ pub fn send(tab: BrowserTab, department: Str, answers: [Str] = []) {
 
 // What the newest sheet objects to.
 pub fn objections(tab: BrowserTab) -> List<Text> { tab.texts(css(".newest .objections li")) }
+
+pub fn befriend(tab: BrowserTab, department: Str, clerk: Str) {
+  tab.click(department)
+  press(tab, "Befriend {clerk}")
+}
+
+pub fn become(tab: BrowserTab, classification: Str) {
+  tab.click("Reclassification")
+  press(tab, "Become {classification}")
+}
+
+// The first five moves of the first case's own route, which end on day 6.
+pub fn get_as_far_as_census(tab: BrowserTab) {
+  befriend(tab, "Fire", "Ms Ashby")
+  send(tab, "Fire")
+  become(tab, "a ship")
+  send(tab, "Maps")
+  send(tab, "Census", ["None living"])
+}

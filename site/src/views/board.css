@@ -70,9 +70,9 @@ circle { fill: var(--paper); stroke: currentColor; stroke-width: 1.5 }
 
 .friend {
   position: absolute;
-  inset: -0.7em -0.7em auto auto;
-  width: 1.7em;
-  height: 1.7em;
+  inset: -0.8em auto auto calc(50% - 0.8em);
+  width: 1.6em;
+  height: 1.6em;
   color: #fff;
   fill: #d8264f;
 }

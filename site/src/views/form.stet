@@ -101,7 +101,7 @@ view Enclosure(desk: Desk, rule: Rule, issuer: Department) {
           on.change={game.enclose(desk.department, issuer, serial)}
         />
         <span id="slip-{serial}">
-          <b>"{wording.number(serial)}, to day {certificate.last_day()}. "</b>
+          <b>"{wording.number(serial)}, through day {certificate.last_day()}. "</b>
           {wording.declarations(certificate.answers)}
         </span>
       </label>
@@ -135,7 +135,7 @@ view CarbonCopies(reader: Department) {
     <h3 class="caption">"Already on their desk"</h3>
     for certificate in @copies key certificate.issued_on {
       <p class="carbon-copy">
-        <b>"Carbon copy from {certificate.issuer.label}, to day {certificate.last_day()}. "</b>
+        <b>"Carbon copy from {certificate.issuer.label}, through day {certificate.last_day()}. "</b>
         {wording.declarations(certificate.answers)}
       </p>
     }

@@ -67,7 +67,7 @@ view Certificate(serial: Int) {
       <h3>{issuer.certificate}</h3>
       for answer in certificate.answers { <p>{wording.declaration(answer)}</p> }
       <p class="term">
-        "Valid for {wording.days(certificate.days)}, to day {certificate.last_day()}"
+        "Valid for {wording.days(certificate.days)}, through day {certificate.last_day()}"
       </p>
       if certificate.copied_to is some(reader) {
         <p class="term">"Carbon copy to {reader.label}"</p>
