@@ -1,6 +1,7 @@
 import ./game
 import ./rules/calendar { weekday_of }
 import ./rules/departments { Department }
+import ./scene/scene { Scene }
 import ./views/board { Board }
 import ./views/folder { Divider, Folder }
 import ./views/roll { Roll }
@@ -28,6 +29,7 @@ view Page() {
     <main>
       <div class="fax"><Roll/></div>
       <div class="room">
+        <Scene/>
         <Board selected={@desk?.department else :payroll} on.select={open_form(value)}/>
       </div>
       <div class="desk">

@@ -1,0 +1,38 @@
+// The branch itself, which takes its classification seriously.
+import ../game
+import ../rules/classifications { Classification }
+import ../words/gossip
+import ./furniture { Desk, FaxMachine, Sign }
+import ./rooms { Backdrop, Foreground }
+import ./staff { Clive, Maureen }
+
+pub view Scene() {
+  live classification = game.branch.classification
+
+  <figure>
+    <svg
+      viewBox="0 0 800 430"
+      role="img"
+      aria-label="The branch as {@classification.label}, with a long fax curling across the floor"
+    >
+      <g class="set" class.afloat={@classification == :ship} key={@classification.name}>
+        <Backdrop classification={@classification}/>
+        <Sign words={name_plate(@classification)} is_reinstated={game.branch.is_reinstated()}/>
+        <Clive classification={@classification}/>
+        <Maureen classification={@classification}/>
+        <Desk/>
+        <Foreground classification={@classification}/>
+        <FaxMachine is_printing={game.is_printing}/>
+      </g>
+    </svg>
+    <figcaption>{gossip.diary(@classification, game.branch.today)}</figcaption>
+  </figure>
+}
+
+table name_plate(classification: Classification) -> Str {
+  :office    => "BRANCH 114"
+  :ship      => "S.S. BRANCH 114"
+  :museum    => "THE 114 COLLECTION"
+  :monastery => "ABBEY OF ST 114"
+  :wetland   => "114 MARSH"
+}
