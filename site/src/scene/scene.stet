@@ -5,6 +5,7 @@ import ../words/gossip
 import ./furniture { Desk, FaxMachine, Sign }
 import ./rooms { Backdrop, Foreground }
 import ./staff { Clive, Maureen }
+import ./paper { Paper }
 
 pub view Scene() {
   live classification = game.branch.classification
@@ -23,6 +24,7 @@ pub view Scene() {
         <Desk/>
         <Foreground classification={@classification}/>
         <FaxMachine is_printing={game.is_printing}/>
+        <Paper/>
       </g>
     </svg>
     <figcaption>{gossip.diary(@classification, game.branch.today)}</figcaption>

@@ -1,5 +1,6 @@
-import test_tabs { css, open_tab }
-import ../helpers { become }
+import test_tabs { BrowserTab, css, open_tab }
+import ../helpers { become, befriend, press, send }
+import ./curl
 
 test "the room and its diary follow the classification" with test_tabs {
   tab = open_tab("/")
@@ -10,4 +11,32 @@ test "the room and its diary follow the classification" with test_tabs {
   expect tab.texts(css("figcaption")) == ["Clive was seasick, forty miles from the coast."]
   become(tab, "a museum")
   expect tab.is_visible("Stapler at Rest") and tab.count(css(".wheel")) == 0
+}
+
+// How dark the certificate from Fire is, where it lies on the floor.
+fn ink_on_floor(tab: BrowserTab) -> F64 {
+  opacity = tab.attribute(css(".seal.from-fire:last-of-type"), "opacity") else panic("no seal")
+  opacity.to_float() else panic("not a number")
+}
+
+test "the paper grows by a sheet a day, and a certificate on the floor fades" with test_tabs {
+  tab = open_tab("/")
+  at_first = tab.count(css(".strip"))
+  befriend(tab, "Fire", "Ms Ashby")
+  send(tab, "Fire")
+  expect tab.count(css(".strip")) == at_first + 28
+  expect ink_on_floor(tab) == 1.0
+  for _ in 0..6 { press(tab, "Wait a day") }
+
+  expect 0.5 < ink_on_floor(tab) < 0.6
+  press(tab, "Wait a day")
+  expect ink_on_floor(tab) < 0.2
+}
+
+test "a fax that's longer than the floor runs out of the picture" with test_tabs {
+  tab = open_tab("/")
+  waits = List.filled(60, `{"move":"wait"}`).join(",")
+  tab.store(:local, "kindly-resend-page-two", "\{\"steps\":[{waits}]}")
+  send(tab, "Payroll")
+  expect tab.count(css(".strip")) == curl.strips.size and tab.count(css(".red-stamp")) == 2
 }
