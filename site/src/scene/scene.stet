@@ -3,7 +3,11 @@ import ../game
 import ../rules/classifications { Classification }
 import ../words/gossip
 import ./furniture { Desk, FaxMachine, Sign }
-import ./rooms { Backdrop, Foreground }
+import ./rooms/monastery { Candle, Monastery }
+import ./rooms/museum { DisplayCase, Museum }
+import ./rooms/office { Office }
+import ./rooms/ship { Gull, Ship }
+import ./rooms/wetland { Heron, Wetland }
 import ./staff { Clive, Maureen }
 import ./paper { Paper }
 
@@ -37,4 +41,28 @@ table name_plate(classification: Classification) -> Str {
   :museum    => "THE 114 COLLECTION"
   :monastery => "ABBEY OF ST 114"
   :wetland   => "114 MARSH"
+}
+
+view Backdrop(classification: Classification) {
+  match classification {
+    :office => <Office/>
+    :ship => <Ship/>
+    :museum => <Museum/>
+    :monastery => <Monastery/>
+    :wetland => <Wetland/>
+  }
+}
+
+// What stands in front of the staff.
+view Foreground(classification: Classification) {
+  match classification {
+    :ship => <Gull/>
+    :museum => <DisplayCase/>
+    :monastery => {
+      <Candle x={512} y={164}/>
+      <Candle x={642} y={114}/>
+    }
+    :wetland => <Heron/>
+    :office => {}
+  }
 }
