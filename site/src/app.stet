@@ -22,6 +22,9 @@ view Page() {
     <header>
       <h1>"Kindly Resend Page Two"</h1>
       <p class="date">"Day {game.branch.today}, {weekday_of(game.branch.today).label}"</p>
+      if game.branch.classification.loses(game.branch.today + 1) {
+        <p class="warning-note">"Tomorrow will be lost"</p>
+      }
       <nav aria-label="Game">
         <button aria-busy={game.is_printing} on.click={game.make_move(:wait)}>"Wait a day"</button>
       </nav>

@@ -3,7 +3,8 @@
 .folder :global([role="tab"]) {
   min-height: 34px;
   margin: 0;
-  padding: 6px 16px;
+  padding: 6px 11px;
+  font-size: 13px;
   border: 0;
   border-radius: 9px 9px 0 0;
   font-weight: 700;

@@ -4,10 +4,12 @@ import ../rules/bureaucracy { Desk }
 import ./clerk { Clerk }
 import ./form { Application }
 import ./loopholes { Loopholes }
+import ./wallet { Wallet }
 
 pub table Divider | label: Str {
   form            | "Application"
   classification  | "Reclassification"
+  certificates    | "Certificates"
 }
 
 pub view Folder(desk: Desk, edit divider: Divider) {
@@ -28,6 +30,7 @@ pub view Folder(desk: Desk, edit divider: Divider) {
           <Clerk desk={desk}/>
         }
         :classification => <Loopholes/>
+        :certificates => <Wallet/>
       }
     </tabs.Panel>
   </div>
