@@ -3,6 +3,7 @@ import ./rules/calendar { weekday_of }
 import ./rules/departments { Department }
 import ./scene/scene { Scene }
 import ./views/board { Board }
+import ./views/ending { Ending }
 import ./views/folder { Divider, Folder }
 import ./views/roll { Roll }
 
@@ -26,7 +27,17 @@ view Page() {
         <p class="warning-note">"Tomorrow will be lost"</p>
       }
       <nav aria-label="Game">
-        <button aria-busy={game.is_printing} on.click={game.make_move(:wait)}>"Wait a day"</button>
+        if not game.branch.is_reinstated() {
+          <button aria-disabled={game.is_printing} on.click={game.make_move(:wait)}>
+            "Wait a day"
+          </button>
+          <button
+            aria-disabled={game.is_printing or game.has_page_two}
+            on.click={game.ask_for_page_two()}
+          >
+            "Stuck? Ask for page two"
+          </button>
+        }
       </nav>
     </header>
     <main>
@@ -36,7 +47,11 @@ view Page() {
         <Board selected={@desk?.department else :payroll} on.select={open_form(value)}/>
       </div>
       <div class="desk">
-        if @desk is some(desk) { <Folder desk={desk} divider={edit @divider}/> }
+        if game.fax.pay_day() is some(day) {
+          <Ending pay_day={day}/>
+        } else if @desk is some(desk) {
+          <Folder desk={desk} divider={edit @divider}/>
+        }
       </div>
     </main>
   </div>

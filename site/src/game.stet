@@ -1,6 +1,7 @@
 // The page's state. Only the case number and the steps are saved, and the rest follows from them.
 import json { Json }
 import storage
+import ./rules/advice
 import ./rules/answers { Answer }
 import ./rules/bureaucracy { Desk }
 import ./rules/correspondence { Correspondence, Step }
@@ -16,11 +17,15 @@ Saved is Json
 // About as long as a sheet takes to come out of the machine.
 const printing_time = 700ms
 
+// The rest of page two is always smudged.
+const legible_lines = 3
+
 live saved = storage.slot("kindly-resend-page-two", Saved {})
 
 pub live case_number = @saved.value.case_number
 live case = case_for(@case_number)
 pub live bureaucracy = @case.bureaucracy
+pub live par = @case.par()
 pub live fax = Correspondence(@bureaucracy, @saved.value.steps)
 pub live branch = @fax.branch
 pub live notes = @fax.notes(@bureaucracy)
@@ -41,6 +46,14 @@ pub fn send_form(desk: Desk) {
 }
 
 pub fn make_move(move: Move) { take_step(:move(move)) }
+
+pub live has_page_two = @fax.sheets.last()?.letter is some(:page_two(_))
+
+pub fn ask_for_page_two() {
+  if @is_printing or @has_page_two { return }
+  route = advice.route_from(@case, @branch)
+  take_step(:page_two(route[..min(route.size, legible_lines)]))
+}
 
 // The line is busy while a sheet prints, so a double click doesn't cost two days.
 action take_step(step: Step) {

@@ -3,7 +3,8 @@ import ../game
 import ./letters { Contents }
 
 pub view Roll() {
-  live newest = game.fax.sheets.size - 1
+  // A lost day prints along with the reply that came before it.
+  live newest = game.fax.sheets.find_last_where(sheet => sheet.letter is not :lost_day(_)) else 0
 
   <section class="machine" class.printing={game.is_printing} aria-label="Fax machine">
     <div class="casing" aria-hidden="true">
@@ -16,7 +17,7 @@ pub view Roll() {
     </div>
     <div id="roll" class="roll" role="log" aria-label="Correspondence" tabindex="0">
       for index, sheet in reverse game.fax.sheets key index {
-        <div id="sheet-{index}" class="sheet" class.newest={index == @newest}>
+        <div id="sheet-{index}" class="sheet" class.newest={index >= @newest}>
           <div class="feed"><Contents sheet={sheet}/></div>
         </div>
       }

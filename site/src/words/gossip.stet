@@ -112,3 +112,20 @@ pub fn diary(classification: Classification, day: Int) -> Text {
   entries = diary_entries(classification)
   entries[(day - 1).floor_mod(entries.size)]
 }
+
+pub fn appraisal(pay_day: Int, par: Int) -> Str {
+  if pay_day < par {
+    return "Quicker than the official procedure. There will be an inquiry."
+  }
+
+  if pay_day == par {
+    return "Not a day wasted. Head Office finds this suspicious."
+  }
+
+  if pay_day <= par * 2 { return "Meets expectations, of which there were none." }
+  if pay_day <= par * 4 { return "Shows persistence, in the manner of damp." }
+  "The branch has outlasted the people who deleted it."
+}
+
+expect [6, 7, 8, 14, 15, 28, 29].map(day => appraisal(day, 7).first_bytes(3))
+  == ["Qui", "Not", "Mee", "Mee", "Sho", "Sho", "The"]

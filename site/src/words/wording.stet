@@ -95,7 +95,7 @@ fn quoted_answers(form: Form) -> Text { form.answers.map(it => "“{it.label}”
 
 fn enclosing(form: Form) -> Text {
   if form.enclosures.is_empty() { return ", and enclose nothing" }
-  ", and enclose {form.enclosures.map(number).join(" and ")}"
+  ", and enclose {form.enclosures.sorted().map(number).join(" and ")}"
 }
 
 // People count certificates from 1.

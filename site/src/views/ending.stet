@@ -1,0 +1,24 @@
+import ../game
+import ../words/gossip
+
+pub view Ending(pay_day: Int) {
+  live declared = game.branch.certificates.flat_map(certificate => certificate.answers)
+  live untruths = Set.of(@declared.filter(answer => answer != answer.topic.truth())).size
+
+  <section class="ending" aria-label="Reinstatement">
+    <p class="caption">"Head Office regrets to confirm"</p>
+    <h2 tabindex="-1" autofocus>"You exist."</h2>
+    <p class="verdict">
+      "Branch 114 was reinstated on day {pay_day}, as {game.branch.classification.label}."
+    </p>
+    <p class="seal" aria-hidden="true">"Paid"</p>
+    <dl>
+      <div><dt>"Days taken"</dt><dd>{pay_day}</dd></div>
+      <div><dt>"Days in the official procedure"</dt><dd>{game.par}</dd></div>
+      <div><dt>"Rejections"</dt><dd>{game.fax.rejection_count()}</dd></div>
+      <div><dt>"Untruths on record"</dt><dd>{@untruths}</dd></div>
+      <div><dt>"Requests for page two"</dt><dd>{game.fax.page_two_count()}</dd></div>
+    </dl>
+    <p class="appraisal">{gossip.appraisal(pay_day, game.par)}</p>
+  </section>
+}
