@@ -24,6 +24,7 @@ header {
 
 h1 { margin: 0; font: italic 700 24px/1.2 var(--font-heading); color: inherit }
 
+.case-number { margin: 0; font: 14px var(--typewriter) }
 .date { margin: 0; font: 700 16px var(--typewriter); color: #f2c96b }
 
 .warning-note { margin: 0; padding: 1px 9px; border-radius: 9px; font-size: 12px; font-weight: 700; color: var(--ink); background: #f2c96b }

@@ -3,13 +3,18 @@ import ./rules/calendar { weekday_of }
 import ./rules/departments { Department }
 import ./scene/scene { Scene }
 import ./views/board { Board }
+import ./views/cases { Cases }
 import ./views/ending { Ending }
 import ./views/folder { Divider, Folder }
+import ./views/help { Help }
 import ./views/roll { Roll }
+
+type Dialog = cases | help
 
 view Page() {
   var selected = Department.payroll
   var divider = Divider.form
+  var open_dialog: Dialog? = none
 
   // A new case may not have the department that was selected, but it always has Payroll.
   live desk = game.bureaucracy.desk(@selected) else game.bureaucracy.desk(:payroll)
@@ -22,6 +27,7 @@ view Page() {
   <div class="game light as-{game.branch.classification.name}">
     <header>
       <h1>"Kindly Resend Page Two"</h1>
+      <p class="case-number">"Case {game.case_number}"</p>
       <p class="date">"Day {game.branch.today}, {weekday_of(game.branch.today).label}"</p>
       if game.branch.classification.loses(game.branch.today + 1) {
         <p class="warning-note">"Tomorrow will be lost"</p>
@@ -38,6 +44,8 @@ view Page() {
             "Stuck? Ask for page two"
           </button>
         }
+        <button on.click={@open_dialog = :help}>"How to play"</button>
+        <button on.click={@open_dialog = :cases}>"New case"</button>
       </nav>
     </header>
     <main>
@@ -48,11 +56,16 @@ view Page() {
       </div>
       <div class="desk">
         if game.fax.pay_day() is some(day) {
-          <Ending pay_day={day}/>
+          <Ending pay_day={day} on.new_case={@open_dialog = :cases}/>
         } else if @desk is some(desk) {
           <Folder desk={desk} divider={edit @divider}/>
         }
       </div>
     </main>
+    match @open_dialog {
+      some(:cases) => <Cases on.close={@open_dialog = none}/>
+      some(:help) => <Help on.close={@open_dialog = none}/>
+      none => {}
+    }
   </div>
 }

@@ -1,16 +1,18 @@
-// The page's state. Only the case number and the steps are saved, and the rest follows from them.
+// The page's state. Little is saved but the case number and the steps, since the rest follows from
+// them.
 import json { Json }
 import storage
 import ./rules/advice
 import ./rules/answers { Answer }
 import ./rules/bureaucracy { Desk }
-import ./rules/correspondence { Correspondence, Step }
+import ./rules/correspondence { Correspondence, Note, Step }
 import ./rules/departments { Department }
 import ./rules/generator { CaseNumber, case_for }
 import ./rules/moves { Move }
 import ./rules/paperwork { Paperwork }
 
-data Saved { case_number: CaseNumber = 1, steps: List<Step> = [] }
+// `old_notes` has what was learned in earlier tries at the same case.
+data Saved { case_number: CaseNumber = 1, steps: List<Step> = [], old_notes: List<Note> = [] }
 
 Saved is Json
 
@@ -28,7 +30,11 @@ pub live bureaucracy = @case.bureaucracy
 pub live par = @case.par()
 pub live fax = Correspondence(@bureaucracy, @saved.value.steps)
 pub live branch = @fax.branch
-pub live notes = @fax.notes(@bureaucracy)
+
+pub live notes = @saved.value.old_notes
+  + @fax.notes(@bureaucracy).filter(note => not @saved.value.old_notes.has(note))
+
+pub live is_under_way = not @saved.value.steps.is_empty() and not @branch.is_reinstated()
 pub live is_printing = take_step.running
 
 pub var paperwork = Paperwork()
@@ -53,6 +59,18 @@ pub fn ask_for_page_two() {
   if @is_printing or @has_page_two { return }
   route = advice.route_from(@case, @branch)
   take_step(:page_two(route[..min(route.size, legible_lines)]))
+}
+
+pub fn open_case(number: CaseNumber) { start(Saved { case_number: number }) }
+
+pub fn try_again() {
+  start(Saved { case_number: @case_number, old_notes: @notes })
+}
+
+fn start(game: Saved) {
+  take_step.stop()
+  @saved.set(game)
+  @paperwork = Paperwork()
 }
 
 // The line is busy while a sheet prints, so a double click doesn't cost two days.

@@ -10,8 +10,7 @@ import ./moves { replay }
 import ./planner
 
 // Case 1 is written by hand. In any other, the first digit is the number of departments.
-pub type CaseNumber = Int
-  where it == 1 or 4000 <= it <= 8999, "Enter 1, or a number from 4000 to 8999."
+pub type CaseNumber = Int where it == 1 or 4000 <= it <= 8999
 
 const most_drafts = 200
 

@@ -35,3 +35,4 @@ dd { margin: 0; font-weight: 700 }
 .appraisal { font: italic 16px/1.3 var(--font-heading); color: var(--biro) }
 
 @keyframes stamp { from { scale: 3; opacity: 0 } }
+.row { justify-content: center }

@@ -1,7 +1,7 @@
 import ../game
 import ../words/gossip
 
-pub view Ending(pay_day: Int) {
+pub view Ending(pay_day: Int, on.new_case) {
   live declared = game.branch.certificates.flat_map(certificate => certificate.answers)
   live untruths = Set.of(@declared.filter(answer => answer != answer.topic.truth())).size
 
@@ -20,5 +20,9 @@ pub view Ending(pay_day: Int) {
       <div><dt>"Requests for page two"</dt><dd>{game.fax.page_two_count()}</dd></div>
     </dl>
     <p class="appraisal">{gossip.appraisal(pay_day, game.par)}</p>
+    <div class="row">
+      <button class="primary" on.click={on.new_case()}>"Get deleted again"</button>
+      <button on.click={game.try_again()}>"Retry this case"</button>
+    </div>
   </section>
 }

@@ -1,0 +1,33 @@
+import widgets/dialog
+
+pub view Help(on.close) {
+  <dialog.Dialog class="help" aria-label="How to play" on.close={on.close()}>
+    <h2 tabindex="-1" autofocus>"How to exist"</h2>
+    <p>
+      "Get a Payslip out of Payroll in as few days as you can. Each form, friendship or reclassification takes a day."
+    </p>
+    <dl>
+      <dt>"Follow the string"</dt>
+      <dd>
+        "Choose a department on the pinboard to see its form. Each wants another's certificate first, and they go round in circles."
+      </dd>
+      <dt>"Break the circles"</dt>
+      <dd>
+        "Become a ship, or whatever else has a loophole, or befriend a clerk. You can be one thing at a time, and have one friend."
+      </dd>
+      <dt>"Declare what they want to hear"</dt>
+      <dd>
+        "Some departments insist on a certain answer. A rejection will tell you which, and so will a friend. A rejected form isn't kept."
+      </dd>
+      <dt>"Keep your stories apart"</dt>
+      <dd>
+        "A certificate repeats what you declared. A clerk compares your form, your enclosures and any carbon copies that were sent to that department, and knows nothing else."
+      </dd>
+      <dt>"Mind the fading"</dt>
+      <dd>
+        "A certificate lasts for its stated days, starting the day after it's issued, and can be used again and again. Its carbon copy fades with it, so any mistake can be waited out."
+      </dd>
+    </dl>
+    <footer><button class="primary" on.click={on.close()}>"Understood"</button></footer>
+  </dialog.Dialog>
+}
