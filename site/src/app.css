@@ -36,16 +36,40 @@ nav button:hover { background: #ffffff2b }
 
 main {
   display: grid;
-  grid-template: "fax room desk" minmax(0, 1fr) / clamp(290px, 24vw, 400px) minmax(0, 1fr) clamp(330px, 27vw, 440px);
+  /* The middle column is about square, so it's limited by the window's height. */
+  grid-template:
+    "fax room desk" minmax(0, 1fr)
+    / clamp(290px, 24vw, 400px) minmax(0, max(520px, 100dvh - 155px)) clamp(346px, 27vw, 440px);
+  justify-content: center;
   gap: 16px;
   width: 100%;
-  max-width: 1800px;
+  max-width: none;
   margin: 0 auto;
   padding: 0 20px;
 }
 
 .fax { grid-area: fax; min-height: 0 }
 
-.room, .desk { display: grid; align-content: start; gap: 12px; padding-bottom: 16px; overflow-y: auto; scrollbar-width: thin; scrollbar-color: #fff5 #0000 }
+.room, .desk { display: grid; grid-auto-rows: max-content; gap: 12px; padding-bottom: 16px; overflow-y: auto; scrollbar-width: thin; scrollbar-color: #fff5 #0000 }
 .room { grid-area: room }
 .desk { grid-area: desk }
+
+/* On a tablet the fax stays at the side, and the rest scrolls past it. */
+@media (width < 1100px) {
+  .game { display: block; height: auto; min-height: 100dvh }
+  main { grid-template: "fax room" auto "fax desk" 1fr / 290px minmax(0, 1fr); row-gap: 0 }
+  .fax { position: sticky; top: 8px; height: calc(100dvh - 16px) }
+  .room, .desk { overflow: visible }
+}
+
+/* On a phone everything is in one column, with the fax under the picture. */
+@media (width < 760px) {
+  header { gap: 4px 14px; padding: 10px }
+  h1 { width: 100% }
+  nav { width: 100%; gap: 4px; margin: 4px 0 0 }
+  nav button { flex: auto; padding-inline: 6px; font-size: 12px }
+  main { display: flex; flex-direction: column; gap: 12px; padding: 0 10px }
+  .room { display: contents }
+  .room > :global(figure) { order: -2 }
+  .fax { position: static; order: -1; height: 390px }
+}

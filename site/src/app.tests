@@ -1,5 +1,5 @@
 import test_tabs { css, open_tab, wait }
-import ./helpers { date, press }
+import ./helpers { date, press, send }
 
 with test_tabs
 
@@ -33,4 +33,22 @@ test "a save that can't be read starts a new game" {
   tab.reload()
   press(tab, "Wait a day")
   expect date(tab) == "Day 2, Tuesday"
+}
+
+test "the page fits a phone, and a reply is brought into view there" {
+  tab = open_tab("/")
+  tab.resize(360, 700)
+  for label in ["Maps", "Registry", "Reclassification", "Certificates"] {
+    tab.click(label)
+    expect not tab.overflows_horizontally(css("html"))
+  }
+
+  send(tab, "Payroll")
+  expect 0.0 <= tab.bounding_box(css(".newest .stamp")).y < 700.0
+}
+
+test "nothing that can be clicked or typed breaks the page" {
+  set_time_limit(120s)
+  tab = open_tab("/")
+  tab.run_random_steps(120)
 }

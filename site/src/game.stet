@@ -79,5 +79,6 @@ action take_step(step: Step) {
 
   @saved.change(it => it.steps.push(step))
   Window.scroll("roll", 0, 0)
+  Window.scroll_into_view("machine")
   await sleep(printing_time)
 }

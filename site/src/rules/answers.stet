@@ -10,7 +10,7 @@ pub table Topic | label: Str {
 
 // The first answer on each topic is the true one, which no rule cares about.
 pub table Answer | topic: Topic | label: Str {
-  over_tyre_shop | :whereabouts | "Over a tyre shop"
+  swindon        | :whereabouts | "Swindon"
   at_sea         | :whereabouts | "At sea"
   underground    | :whereabouts | "Underground"
   three          | :staff       | "Three"

@@ -17,7 +17,7 @@ const holder = Branch {
 
 test "an untouched form tells the truth and encloses the newest certificate" {
   expect Paperwork().form(holder, fire)
-    == Form { department: :fire, answers: [:over_tyre_shop, :three], enclosures: [1] }
+    == Form { department: :fire, answers: [:swindon, :three], enclosures: [1] }
 }
 
 test "a ship's keeps its oath, and leaves out what a ship doesn't need" {
@@ -31,8 +31,7 @@ test "a choice belongs to one department's form" {
   paperwork.declare(:census, :underground)
   paperwork.enclose(:fire, :maps, none)
   paperwork.clear_enclosures(:census)
-  expect paperwork.form(holder, fire)
-    == Form { department: :fire, answers: [:over_tyre_shop, :migratory] }
+  expect paperwork.form(holder, fire) == Form { department: :fire, answers: [:swindon, :migratory] }
 }
 
 test "a chosen certificate gives way to a newer one when it fades" {

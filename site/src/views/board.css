@@ -16,12 +16,12 @@ polyline { fill: none; stroke: currentColor; stroke-width: 2; stroke-linecap: ro
 path { fill: currentColor }
 circle { fill: var(--paper); stroke: currentColor; stroke-width: 1.5 }
 
-.demand { color: #8f3325 }
+.demand, .waiver { color: #8f3325 }
 .demand.lit { color: #c2140a }
 .demand.lit polyline { stroke-width: 4 }
 .carbon { color: var(--biro) }
 .carbon polyline { stroke-dasharray: 0.5 6; stroke-width: 2.6 }
-.demand.waived { color: var(--approved) }
+.demand.waived, .waiver.waived { color: var(--approved) }
 .waived polyline, .waived path { opacity: 0.25 }
 
 .index-card {

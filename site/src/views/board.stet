@@ -7,6 +7,9 @@ import ../words/wording
 import ./emblems
 import ./ring { Arrow }
 
+const demand_sag = 0.3
+const carbon_sag = 0.75
+
 var is_narrow = false
 
 task follow_window {
@@ -19,10 +22,10 @@ task follow_window {
 live desks = game.bureaucracy.desks
 live layout = if @is_narrow { ring.narrow(@desks.size) } else { ring.wide(@desks.size) }
 
-fn arrow(from: Department, to: Department, bend: F64) -> Arrow? {
+fn arrow(from: Department, to: Department, sag: F64) -> Arrow? {
   start = try @desks.find_where(desk => desk.department == from)
   end = try @desks.find_where(desk => desk.department == to)
-  @layout.arrow(start, end, bend)
+  @layout.arrow(start, end, sag)
 }
 
 pub view Board(selected: Department, on.select: Department) {
@@ -33,6 +36,11 @@ pub view Board(selected: Department, on.select: Department) {
           <CarbonCopy desk={desk}/>
           for i, rule in desk.rules key i {
             <Demand desk={desk} rule={rule} is_lit={desk.department == selected}/>
+          }
+        }
+        for desk in @desks key desk.department.name {
+          for i, rule in desk.rules key i {
+            if desk.can_waive(rule) { <WaiverBadge desk={desk} rule={rule}/> }
           }
         }
       </svg>
@@ -62,7 +70,7 @@ pub view Board(selected: Department, on.select: Department) {
 
 view Demand(desk: Desk, rule: Rule, is_lit: Bool) {
   :approval(issuer) = rule.demand else return
-  line = arrow(issuer, desk.department, 6.0) else return
+  line = arrow(issuer, desk.department, demand_sag) else return
 
   <g
     class="demand"
@@ -71,24 +79,28 @@ view Demand(desk: Desk, rule: Rule, is_lit: Bool) {
     data-link="{issuer.name} to {desk.department.name}"
   >
     <Thread arrow={line}/>
-    if desk.can_waive(rule) {
-      <g transform="translate({line.middle.x} {line.middle.y})">
-        <circle r="12"/>
-        <g transform="translate(-8 -8)">
-          <Icon
-            name={rule.exempts.map(it => emblems.of_classification(it)) else icons.heart}
-            width="16"
-            height="16"
-          />
-        </g>
-      </g>
-    }
+  </g>
+}
+
+// These are drawn after all of the string, so that none is covered.
+view WaiverBadge(desk: Desk, rule: Rule) {
+  :approval(issuer) = rule.demand else return
+  line = arrow(issuer, desk.department, demand_sag) else return
+  emblem = rule.exempts.map(it => emblems.of_classification(it)) else icons.heart
+
+  <g
+    class="waiver"
+    class.waived={game.branch.is_excused(desk, rule)}
+    transform="translate({line.badge.x} {line.badge.y})"
+  >
+    <circle r="12"/>
+    <g transform="translate(-8 -8)"><Icon name={emblem} width="16" height="16"/></g>
   </g>
 }
 
 view CarbonCopy(desk: Desk) {
   reader = desk.copies_to else return
-  line = arrow(desk.department, reader, 44.0) else return
+  line = arrow(desk.department, reader, carbon_sag) else return
 
   <g
     class="carbon"

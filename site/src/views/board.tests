@@ -17,7 +17,7 @@ test "the board has a string for each approval that's wanted, and each carbon co
   for link in links { expect tab.count(css(".demand[data-link='{link}']")) == 1 }
 
   expect tab.attribute(css(".carbon"), "data-link") == "census to fire"
-  expect tab.count(css(".demand circle")) == 2
+  expect tab.count(css(".waiver")) == 2
 }
 
 test "choosing a department lights up what it wants" {

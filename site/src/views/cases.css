@@ -10,3 +10,4 @@ h2 { font: 700 24px/1.2 var(--font-heading) }
 
 form { display: flex; flex-direction: row; align-items: end; gap: 8px }
 label { flex: 1 }
+form button { align-self: end }

@@ -45,6 +45,9 @@ view Deletion() {
       ". You may send one fax a day. The simple procedure is set out in full on page two."
     </p>
     <p class="footnote">"Page 1 of 2"</p>
+    <p class="handwritten">
+      "Pick a department on the pinboard to see its form. Follow the string until you find a loophole. — Maureen"
+    </p>
   </Letter>
 }
 

@@ -3,45 +3,60 @@ import math { tau }
 
 pub data Point { x: F64, y: F64 }
 
-pub data Ring { width: F64, height: F64, card_width: F64, card_height: F64, count: Int }
+pub data Ring {
+  width: F64,
+  height: F64,
+  card_width: F64,
+  card_height: F64,
+  squareness: F64,
+  count: Int,
+}
 
-// The last card, which is Payroll's, is at the top.
+// The last card, which is Payroll's, is at the top. The others go down one side and up the other
+// in even steps, since on a true ellipse they would bunch up at its ends.
 pub fn Ring.place(self, index: Int) -> Point {
-  angle = tau * F64(index + 1) / F64(@count)
+  across = (tau * F64(index + 1) / F64(@count)).sin()
+  row = min(index + 1, @count - index - 1)
+  down = 2.0 * F64(row) / F64(@count / 2) - 1.0
+  bulge = if across.abs() < 0.01 { 0.0 } else { across / across.abs().pow(@squareness) }
   Point {
-    x: @width / 2.0 + angle.sin() * (@width - @card_width - 20.0) / 2.0,
-    y: @height / 2.0 - angle.cos() * (@height - @card_height - 24.0) / 2.0,
+    x: @width / 2.0 + bulge * (@width - @card_width - 20.0) / 2.0,
+    y: @height / 2.0 + down * (@height - @card_height - 24.0) / 2.0,
   }
 }
 
-pub data Arrow { points: List<Point>, tip: Point, degrees: F64, middle: Point }
+// A badge goes near the tip, since that's the department whose rule it's about.
+pub data Arrow { points: List<Point>, tip: Point, degrees: F64, badge: Point }
 
 const samples = 80
 
-// An arrow sags toward the middle of the board, to miss other cards, and bends to one side, to
-// miss any arrow that comes the other way.
-pub fn Ring.arrow(self, from: Int, to: Int, bend: F64) -> Arrow {
+// An arrow sags toward the middle of the board, to miss other cards, and keeps to one side, to miss
+// any arrow that comes the other way.
+pub fn Ring.arrow(self, from: Int, to: Int, sag: F64) -> Arrow {
   (start, end) = (@place(from), @place(to))
   (dx, dy) = (end.x - start.x, end.y - start.y)
-  length = (dx * dx + dy * dy).sqrt()
-  sagged = between(between(start, end, 0.5), Point { x: @width / 2.0, y: @height / 2.0 }, 0.25)
-  control = Point { x: sagged.x - dy * bend / length, y: sagged.y + dx * bend / length }
+  offset = 5.0 + 14.0 * sag
+  length = distance(start, end)
+  control = between(between(start, end, 0.5), Point { x: @width / 2.0, y: @height / 2.0 }, sag)
   curve = List.filled_by(samples + 1, i => {
     share = F64(i) / F64(samples)
     point = between(between(start, control, share), between(control, end, share), share)
-    Point { x: point.x - dy * 8.0 / length, y: point.y + dx * 8.0 / length }
+    Point { x: point.x - dy * offset / length, y: point.y + dx * offset / length }
   })
 
   points = curve.filter(point => not @covers(start, point) and not @covers(end, point))
   (before, tip) = (points[points.size - 2], points[points.size - 1])
   degrees = (tip.y - before.y).atan2(tip.x - before.x) * 360.0 / tau
-  Arrow { points, tip, degrees, middle: points[points.size * 9 / 20] }
+  badge = points.last_where(point => distance(point, tip) > 30.0) else points[points.size / 2]
+  Arrow { points, tip, degrees, badge }
 }
 
 fn Ring.covers(self, card: Point, point: Point) -> Bool {
   (point.x - card.x).abs() < @card_width / 2.0 + 2.0
     and (point.y - card.y).abs() < @card_height / 2.0 + 2.0
 }
+
+fn distance(one: Point, other: Point) -> F64 { (one.x - other.x).hypot(one.y - other.y) }
 
 fn between(start: Point, end: Point, share: F64) -> Point {
   Point { x: start.x + (end.x - start.x) * share, y: start.y + (end.y - start.y) * share }
@@ -52,14 +67,28 @@ pub fn outline(points: [Point]) -> Text {
 }
 
 pub fn wide(count: Int) -> Ring {
-  Ring { width: 620.0, height: 290.0, card_width: 104.0, card_height: 46.0, count }
+  Ring {
+    width: 620.0,
+    height: 170.0 + 55.0 * F64(count / 2),
+    card_width: 104.0,
+    card_height: 46.0,
+    squareness: 0.0,
+    count,
+  }
 }
 
 pub fn narrow(count: Int) -> Ring {
-  Ring { width: 380.0, height: 400.0, card_width: 104.0, card_height: 46.0, count }
+  Ring {
+    width: 380.0,
+    height: 120.0 + 95.0 * F64(count / 2),
+    card_width: 104.0,
+    card_height: 46.0,
+    squareness: 0.85,
+    count,
+  }
 }
 
-test "every arrow runs from the edge of its own card to the edge of its target" {
+test "cards don't touch, and an arrow runs from the edge of one to the edge of the other" {
   for count in 4..=8 {
     for ring in [wide(count), narrow(count)] {
       // A card that's a little larger all round reaches the arrow's end.
@@ -72,7 +101,10 @@ test "every arrow runs from the edge of its own card to the edge of its target" 
       for from in 0..count {
         for to in 0..count {
           if from == to { continue }
-          arrow = ring.arrow(from, to, 6.0)
+          (one, other) = (ring.place(from), ring.place(to))
+          expect (one.x - other.x).abs() > ring.card_width + 8.0
+            or (one.y - other.y).abs() > ring.card_height + 8.0
+          arrow = ring.arrow(from, to, 0.3)
           expect padded.covers(ring.place(from), arrow.points[0])
           expect padded.covers(ring.place(to), arrow.tip)
         }

@@ -6,7 +6,7 @@ pub view Roll() {
   // A lost day prints along with the reply that came before it.
   live newest = game.fax.sheets.find_last_where(sheet => sheet.letter is not :lost_day(_)) else 0
 
-  <section class="machine" class.printing={game.is_printing} aria-label="Fax machine">
+  <section id="machine" class="machine" class.printing={game.is_printing} aria-label="Fax machine">
     <div class="casing" aria-hidden="true">
       <span class="maker">"Telefaxomat 900"</span>
       <span class="display">
