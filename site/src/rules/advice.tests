@@ -1,12 +1,13 @@
 import random
 import ./generator { CaseNumber, case_for }
-import ./options { useful_moves }
+import ./options { Options }
 
 // Legal moves at random leave awkward certificates and carbon copies all over the building.
 fn wander(case: Case, seed: Int) -> Branch {
   var rng = random.new(seed), branch = Branch {}
   for _ in 0..rng.between(1, 25) {
-    moves = useful_moves(case.bureaucracy, branch)
+    moves = Options(case.bureaucracy)
+      .moves(case.bureaucracy, branch)
       .filter(move => move is not :send(Form { department: :payroll, .. }))
     forms = moves.filter(move => move is :send(_))
     choices = if not forms.is_empty() and rng.chance(0.7) { forms } else { moves }

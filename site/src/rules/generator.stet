@@ -12,7 +12,7 @@ import ./planner
 // Case 1 is written by hand. In any other, the first digit is the number of departments.
 pub type CaseNumber = Int where it == 1 or 4000 <= it <= 8999
 
-const most_drafts = 200
+const most_drafts = 1000
 
 // The first case stands in if no draft is any good, so that there's always a route.
 pub fn case_for(number: CaseNumber) -> Case {
@@ -30,7 +30,7 @@ pub fn case_for(number: CaseNumber) -> Case {
 // Returns none unless the draft can be done, and doing it takes telling two different stories.
 fn solve(draft: Bureaucracy) -> Case? {
   if not has_contradiction(draft.desks.flat_map(desk => desk.insists_on())) { return none }
-  route = try planner.find_route(draft, Branch {}, draft.desks.size + 7)
+  route = try planner.find_route(draft, Branch {}, draft.desks.size + 5)
   declared = replay(draft, route).certificates.flat_map(certificate => certificate.answers)
   if not has_contradiction(declared) { return none }
   Case.checked(draft, route)

@@ -1,8 +1,6 @@
 import ./departments { Department }
 import ./moves { Move }
 
-fn number(size: Int, index: Int) -> CaseNumber { CaseNumber(size * 1000 + index) }
-
 // The departments that `start` has to hear from first, directly or through others.
 fn waits_for(bureaucracy: Bureaucracy, start: Department) -> List<Department> {
   var found: List<Department> = []
@@ -18,24 +16,6 @@ fn waits_for(bureaucracy: Bureaucracy, start: Department) -> List<Department> {
   found
 }
 
-test "a case has the size that its number says, and is as tangled as the brief promises" {
-  set_time_limit(120s)
-  for size in 4..=8 {
-    for index in [0, 1, 2, 3, 500, 999] {
-      case = case_for(number(size, index))
-      desks = case.bureaucracy.desks
-      expect desks.size == size and Set.of(desks.map(it => it.department)).size == size
-      expect desks.all(desk => not desk.wants().is_empty())
-      expect desks.all(desk => desk.wants().all(it => case.bureaucracy.desk(it) is not none))
-      expect desks.all(desk => desk.insists_on().all(it => desk.questions.has(it.topic)))
-      expect desks[..2].all(it => waits_for(case.bureaucracy, it.department).has(it.department))
-      expect has_contradiction(desks.flat_map(desk => desk.insists_on()))
-      expect case.route.any(move => move is :befriend(_))
-      expect case.route.any(move => move is :reclassify(_))
-    }
-  }
-}
-
 // The page has a control for each of these moves, and for no others.
 fn can_be_made_in_page(bureaucracy: Bureaucracy, move: Move) -> Bool {
   match move {
@@ -46,12 +26,26 @@ fn can_be_made_in_page(bureaucracy: Bureaucracy, move: Move) -> Bool {
   }
 }
 
-test "a route asks only for moves that the page offers" {
+// slow/every_case.sh runs this on every number.
+fn check_case(number: CaseNumber) {
+  case = case_for(number)
+  desks = case.bureaucracy.desks
+  expect desks.size == number / 1000 and Set.of(desks.map(it => it.department)).size == desks.size
+  expect desks.all(desk => not desk.wants().is_empty())
+  expect desks.all(desk => desk.wants().all(it => case.bureaucracy.desk(it) is not none))
+  expect desks.all(desk => desk.insists_on().all(it => desk.questions.has(it.topic)))
+  expect desks[..2].all(it => waits_for(case.bureaucracy, it.department).has(it.department))
+  expect has_contradiction(desks.flat_map(desk => desk.insists_on()))
+  expect case.route.any(move => move is :befriend(_))
+  expect case.route.any(move => move is :reclassify(_))
+  expect case.route.all(move => can_be_made_in_page(case.bureaucracy, move))
+}
+
+test "a case is as large and tangled as promised, and the page can make its route's moves" {
   set_time_limit(120s)
   for size in 4..=8 {
-    for index in 10..14 {
-      case = case_for(number(size, index))
-      expect case.route.all(move => can_be_made_in_page(case.bureaucracy, move))
+    for index in [0, 1, 2, 3, 10, 11, 12, 13, 500, 999] {
+      check_case(CaseNumber(size * 1000 + index))
     }
   }
 }
@@ -68,4 +62,8 @@ test "case 6001 is what it has always been" {
   expect case.bureaucracy.desks.map(it => it.department)
     == [:legal, :fire, :morale, :archives, :census, :payroll]
   expect case.par() == 10
+}
+
+test "case 4771, which takes over 200 drafts, doesn't fall back on the first case" {
+  expect case_for(4771).bureaucracy.desks.size == 4
 }

@@ -6,27 +6,30 @@ import ./classifications { Classification }
 import ./moves { Move }
 import ./review { objections }
 
-pub fn useful_moves(bureaucracy: Bureaucracy, branch: Branch) -> List<Move> {
-  var moves = List<Move>()
-  for desk in bureaucracy.desks {
-    for form in take acceptable_forms(bureaucracy, branch, desk) { moves.push(:send(form)) }
-  }
+// What doesn't depend on the branch is worked out once for a whole search.
+pub type Options { answers: List<Answer>, other_moves: List<Move> }
 
-  moves.push(:wait)
-  for desk in bureaucracy.desks {
-    if desk.favour != :sympathy and branch.friend != desk.department {
-      moves.push(:befriend(desk.department))
-    }
+pub fn Options.new(bureaucracy: Bureaucracy) -> Options {
+  helpful = bureaucracy.desks.filter(desk => desk.favour != :sympathy)
+  classifications = bureaucracy.offers() + [Classification.office]
+  Options {
+    answers: Topic.all.flat_map(topic => useful_answers(bureaucracy, topic)),
+    other_moves: [Move.wait]
+      + helpful.map(desk => Move.befriend(desk.department))
+      + classifications.map(it => Move.reclassify(it)),
   }
-
-  for classification in bureaucracy.offers() + [Classification.office] {
-    if classification != branch.classification { moves.push(:reclassify(classification)) }
-  }
-
-  moves
 }
 
-fn acceptable_forms(bureaucracy: Bureaucracy, branch: Branch, desk: Desk) -> List<Form> {
+pub fn Options.moves(self, bureaucracy: Bureaucracy, branch: Branch) -> List<Move> {
+  forms = bureaucracy.desks.flat_map(desk => @acceptable_forms(branch, desk))
+  forms.map(form => Move.send(form)) + @other_moves.filter(move => match move {
+    :befriend(department) => branch.friend != department
+    :reclassify(classification) => branch.classification != classification
+    :send(_) | :wait => true
+  })
+}
+
+fn Options.acceptable_forms(self, branch: Branch, desk: Desk) -> List<Form> {
   var forms: List<Form> = [Form { department: desk.department }]
   for demand in branch.demands_at(desk) {
     :approval(issuer) = demand else continue
@@ -37,7 +40,7 @@ fn acceptable_forms(bureaucracy: Bureaucracy, branch: Branch, desk: Desk) -> Lis
   }
 
   for topic in desk.questions {
-    answers = useful_answers(bureaucracy, topic)
+    answers = @answers.filter(answer => answer.topic == topic)
     forms = forms.flat_map(form => answers.map(it => Form { ..form, answers: form.answers + [it] }))
   }
 

@@ -5,28 +5,29 @@ import ./branch { Branch }
 import ./bureaucracy { Bureaucracy }
 import ./departments { Department }
 import ./moves { Move, play }
-import ./options { useful_moves }
+import ./options { Options }
 
 const beam_width = 24
 
 type Attempt { branch: Branch, moves: List<Move> = [] }
 
 pub fn find_route(bureaucracy: Bureaucracy, start: Branch, most_moves: Int) -> List<Move>? {
+  options = Options(bureaucracy)
   var beam: List<Attempt> = [Attempt { branch: start }]
-  for _ in 0..most_moves {
-    next = successors(bureaucracy, beam)
+  for moves_left in reverse 0..most_moves {
+    next = successors(bureaucracy, options, beam)
     winners = next.filter(attempt => attempt.branch.is_reinstated())
     if winners.min_by(attempt => attempt.branch.today) is some(winner) { return winner.moves }
-    beam = most_promising(bureaucracy, next)
+    beam = most_promising(bureaucracy, next, moves_left)
   }
 
   none
 }
 
-fn successors(bureaucracy: Bureaucracy, beam: [Attempt]) -> List<Attempt> {
+fn successors(bureaucracy: Bureaucracy, options: Options, beam: [Attempt]) -> List<Attempt> {
   var next = List<Attempt>()
   for attempt in beam {
-    for move in useful_moves(bureaucracy, attempt.branch) {
+    for move in options.moves(bureaucracy, attempt.branch) {
       var branch = attempt.branch
       play(edit branch, bureaucracy, move)
       next.push(Attempt { branch, moves: attempt.moves + [move] })
@@ -38,11 +39,11 @@ fn successors(bureaucracy: Bureaucracy, beam: [Attempt]) -> List<Attempt> {
 
 // Attempts that differ only in how fresh their papers are would crowd out real alternatives, so
 // only the best of each kind is kept.
-fn most_promising(bureaucracy: Bureaucracy, attempts: [Attempt]) -> List<Attempt> {
+fn most_promising(bureaucracy: Bureaucracy, attempts: [Attempt], moves_left: Int) -> List<Attempt> {
   costs = attempts.map(attempt => cost(bureaucracy, attempt.branch))
   var beam = List<Attempt>(), kinds = Set<List<Int>>()
   for index in List.filled_by(attempts.size, i => i).sorted_by(i => costs[i]) {
-    if beam.size == beam_width { break }
+    if beam.size == beam_width or costs[index].errands > moves_left { break }
     if kinds.add(kind_of(attempts[index].branch)) { beam.push(attempts[index]) }
   }
 
@@ -60,11 +61,16 @@ fn kind_of(branch: Branch) -> List<Int> {
   papers.sorted() + [Int(branch.classification), branch.friend.map(it => Int(it)) else -1]
 }
 
-// Lower is better: first the work that's left, then the date, then how much validity is in hand.
-fn cost(bureaucracy: Bureaucracy, branch: Branch) -> (Int, Int, Int) {
+// Lower is better, field by field.
+data Cost { errands: Int, day: Int, staleness: Int }
+
+Cost is Ordered
+
+fn cost(bureaucracy: Bureaucracy, branch: Branch) -> Cost {
   var errands = List<Errand>()
   add_errands(edit errands, bureaucracy, branch, :payroll, [])
-  (errands.size, branch.today, -branch.certificates.sum(it => it.days_left(branch.today)))
+  days_in_hand = branch.certificates.sum(it => it.days_left(branch.today))
+  Cost { errands: errands.size, day: branch.today, staleness: -days_in_hand }
 }
 
 type Errand = fetch(Department, List<Answer>) | get_excused(Department)
