@@ -52,3 +52,11 @@ test "nothing that can be clicked or typed breaks the page" {
   tab = open_tab("/")
   tab.run_random_steps(120)
 }
+
+test "the speaker is off at first, and a fax still goes with it on" {
+  tab = open_tab("/")
+  expect tab.attribute("Sound", "aria-pressed") == "false"
+  tab.click("Sound")
+  send(tab, "Payroll")
+  expect tab.attribute("Sound", "aria-pressed") == "true" and date(tab) == "Day 2, Tuesday"
+}

@@ -33,12 +33,6 @@
   box-shadow: inset 0 1px 3px #0009;
 }
 
-.keypad {
-  width: 33px;
-  height: 24px;
-  background: conic-gradient(from 270deg at 8px 5px, #6f6857 25%, #0000 0) 0 0 / 11px 8px;
-}
-
 .lamp { width: 10px; height: 10px; border-radius: 50%; background: #3f9a57 }
 .printing .lamp { background: #f0562e; box-shadow: 0 0 8px #f0562e }
 

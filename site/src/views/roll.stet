@@ -1,18 +1,19 @@
 // The near end of the fax, where it can be read. The newest sheet is the one in the machine.
 import ../game
 import ./letters { Contents }
+import ./speaker { Speaker }
 
 pub view Roll() {
   // A lost day prints along with the reply that came before it.
   live newest = game.fax.sheets.find_last_where(sheet => sheet.letter is not :lost_day(_)) else 0
 
   <section id="machine" class="machine" class.printing={game.is_printing} aria-label="Fax machine">
-    <div class="casing" aria-hidden="true">
+    <div class="casing">
       <span class="maker">"Telefaxomat 900"</span>
       <span class="display">
         if game.is_printing { "RECEIVING" } else { "READY" }
       </span>
-      <span class="keypad"></span>
+      <Speaker/>
       <span class="lamp"></span>
     </div>
     <div id="roll" class="roll" role="log" aria-label="Correspondence" tabindex="0">
