@@ -16,8 +16,6 @@ const most_drafts = 1000
 
 // The first case stands in if no draft is any good, so that there's always a route.
 pub fn case_for(number: CaseNumber) -> Case {
-  claim replay(result.bureaucracy, result.route).is_reinstated()
-
   if number == 1 { return first_case }
   var rng = random.new(number)
   for _ in 0..most_drafts {

@@ -29,7 +29,17 @@ pub fn play(edit branch: Branch, bureaucracy: Bureaucracy, move: Move) -> ignora
     branch.certificates == old branch.certificates
   }
 
+  // A move takes one day, and no other day passes unless the classification loses it.
   claim branch.today > old branch.today
+  claim every day in old branch.today + 1..branch.today { branch.classification.loses(day) }
+
+  // Nobody is paid without a form that Payroll had no honest objection to.
+  claim if branch.is_reinstated() and not old branch.is_reinstated() {
+    move is :send(form)
+      and bureaucracy.desk(:payroll) is some(payroll)
+      and form.department == :payroll
+      and is_in_order(payroll, old branch, form)
+  }
 
   var reply = Reply.no_reply
   match move {
@@ -53,10 +63,18 @@ spec fn is_fair(desk: Desk, branch: Branch, form: Form, reply: Reply) -> Bool {
       and certificate.issuer == form.department
       and certificate.issued_on == branch.today
       and certificate.answers == form.answers
+      and has_stated_terms(desk, branch, certificate)
     :rejected(reasons) => not reasons.is_empty()
       and every reason in reasons { really_fails(desk, branch, form, reason) }
     :no_reply => false
   }
+}
+
+// Only a friend departs from the department's stated days, or from where its copies go.
+spec fn has_stated_terms(desk: Desk, branch: Branch, certificate: Certificate) -> Bool {
+  favour = if branch.friend == desk.department { desk.favour } else { :sympathy }
+  certificate.days == desk.valid_days + (if favour == :extra_ink { 3 } else { 0 })
+    and certificate.copied_to == (if favour == :loses_copy { none } else { desk.copies_to })
 }
 
 fn decide(desk: Desk, branch: Branch, form: Form) -> Reply {
