@@ -18,6 +18,8 @@ view Page() {
 
   // A new case may not have the department that was selected, but it always has Payroll.
   live desk = game.bureaucracy.desk(@selected) else game.bureaucracy.desk(:payroll)
+  live day = game.fax.pay_day() else game.branch.today
+  live loses_tomorrow = game.branch.classification.loses(game.branch.today + 1)
 
   fn open_form(department: Department) {
     @selected = department
@@ -28,8 +30,8 @@ view Page() {
     <header>
       <h1>"Kindly Resend Page Two"</h1>
       <p class="case-number">"Case {game.case_number}"</p>
-      <p class="date">"Day {game.branch.today}, {weekday_of(game.branch.today).label}"</p>
-      if game.branch.classification.loses(game.branch.today + 1) {
+      <p class="date">"Day {@day}, {weekday_of(@day).label}"</p>
+      if @loses_tomorrow and not game.branch.is_reinstated() {
         <p class="warning-note">"Tomorrow will be lost"</p>
       }
       <nav aria-label="Game">
@@ -55,8 +57,8 @@ view Page() {
         <Board selected={@desk?.department else :payroll} on.select={open_form(value)}/>
       </div>
       <div class="desk">
-        if game.fax.pay_day() is some(day) {
-          <Ending pay_day={day} on.new_case={@open_dialog = :cases}/>
+        if game.fax.pay_day() is some(pay_day) {
+          <Ending pay_day={pay_day} on.new_case={@open_dialog = :cases}/>
         } else if @desk is some(desk) {
           <Folder desk={desk} divider={edit @divider}/>
         }

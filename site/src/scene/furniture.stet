@@ -32,7 +32,7 @@ pub view Sign(words: Str, is_reinstated: Bool) {
   </g>
 }
 
-pub view Desk() {
+pub view Desk(is_paid: Bool) {
   <g transform="translate(500 166)">
     <path d="M-4 74 H184 L200 58 H10 Z" opacity="0.16"/>
     <path d="M170 10 L186 -8 V54 L170 72 Z" fill="#6c4528"/>
@@ -52,7 +52,7 @@ pub view Desk() {
       text-anchor="middle"
       fill="#7be495"
     >
-      "404"
+      if is_paid { "£££" } else { "404" }
     </text>
     <path d="M8 3 l8 -9 h30 l-8 9 Z M9 -1 l8 -9 h30 l-8 9 Z" fill="#fbf6e8" stroke="#b3aa95"/>
     <path d="M92 -11 h11 v13 h-11 Z" fill="#b5332a"/>

@@ -13,6 +13,7 @@ import ./paper { Paper }
 
 pub view Scene() {
   live classification = game.branch.classification
+  live is_paid = game.branch.is_reinstated()
 
   <figure>
     <svg
@@ -22,16 +23,22 @@ pub view Scene() {
     >
       <g class="set" class.afloat={@classification == :ship} key={@classification.name}>
         <Backdrop classification={@classification}/>
-        <Sign words={name_plate(@classification)} is_reinstated={game.branch.is_reinstated()}/>
-        <Clive classification={@classification}/>
-        <Maureen classification={@classification}/>
-        <Desk/>
+        <Sign words={name_plate(@classification)} is_reinstated={@is_paid}/>
+        <Clive classification={@classification} is_paid={@is_paid}/>
+        <Maureen classification={@classification} is_paid={@is_paid}/>
+        <Desk is_paid={@is_paid}/>
         <Foreground classification={@classification}/>
         <FaxMachine is_printing={game.is_printing}/>
         <Paper/>
       </g>
     </svg>
-    <figcaption>{gossip.diary(@classification, game.branch.today)}</figcaption>
+    <figcaption>
+      if @is_paid {
+        {gossip.last_diary_entry}
+      } else {
+        {gossip.diary(@classification, game.branch.today)}
+      }
+    </figcaption>
   </figure>
 }
 

@@ -1,7 +1,7 @@
 // Maureen and Clive. Each is drawn from the middle of the head.
 import ../rules/classifications { Classification }
 
-pub view Maureen(classification: Classification) {
+pub view Maureen(classification: Classification, is_paid: Bool) {
   live cardigan: Literal = match classification {
     :office | :museum => "#b8506b"
     :ship => "#1d2f55"
@@ -21,7 +21,7 @@ pub view Maureen(classification: Classification) {
         fill="#fff"
       />
     }
-    <Face skin="#c98f66"/>
+    <Face skin="#c98f66" is_smiling={is_paid}/>
     <path
       d="M-13 -5 h11 v8 h-11 Z M2 -5 h11 v8 h-11 Z"
       fill="none"
@@ -45,7 +45,7 @@ pub view Maureen(classification: Classification) {
   </g>
 }
 
-pub view Clive(classification: Classification) {
+pub view Clive(classification: Classification, is_paid: Bool) {
   live is_monk = classification == :monastery
   live shirt: Literal = if @is_monk { "#6b4a2f" } else { "#eef0ee" }
 
@@ -83,7 +83,7 @@ pub view Clive(classification: Classification) {
     <circle cx="-25" cy="79" r="5" fill="#f0c8a8"/>
     <rect x="5" y="44" width="12" height="14" rx="2" fill="#0c6f78"/>
     <circle cx="16" cy="55" r="5" fill="#f0c8a8"/>
-    <Face skin="#f0c8a8"/>
+    <Face skin="#f0c8a8" is_smiling={is_paid}/>
     <path
       d="M-17 -2 Q-20 -23 0 -22 Q20 -23 17 -2 Q14 -12 6 -13 Q-8 -8 -14 -11 Z M-8 9 Q0 2 8 9 Z"
       fill="#7a4a26"
@@ -106,10 +106,16 @@ pub view Clive(classification: Classification) {
   </g>
 }
 
-view Face(skin: Literal) {
+view Face(skin: Literal, is_smiling: Bool) {
   <ellipse rx="16" ry="20" fill={skin}/>
   <g class="eyes" fill="#221c1c">
     <circle cx="-7" cy="-1" r="1.9"/><circle cx="7" cy="-1" r="1.9"/>
   </g>
-  <path d="M-4 12 h8" stroke="#6b3a2c" stroke-width="1.8" stroke-linecap="round"/>
+  <path
+    d={if is_smiling { "M-7 10 Q0 20 7 10 Z" } else { "M-4 12 h8" }}
+    fill="#fff"
+    stroke="#6b3a2c"
+    stroke-width="1.8"
+    stroke-linecap="round"
+  />
 }

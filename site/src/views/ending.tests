@@ -12,7 +12,7 @@ test "the first case can be won in the official time" {
   expect tab.is_visible("You exist.") and tab.is_visible("REINSTATED")
   expect tab.texts(css(".verdict")) == ["Branch 114 was reinstated on day 7, as a ship."]
   expect tab.texts(css("dd")) == ["7", "7", "0", "3", "0"]
-  expect not tab.is_visible("Wait a day")
+  expect not tab.is_visible("Wait a day") and date(tab) == "Day 7, Tuesday"
   tab.reload()
   expect tab.is_visible("You exist.")
 }

@@ -52,7 +52,7 @@ test "a certificate is offered on its last day, and is faded the day after" {
   expect tab.texts(css(".holding"))[1] == "faded"
   send(tab, "Registry", ["Last Tuesday"])
   expect objections(tab)
-    == ["No valid Return of Heads from Census was enclosed. Yours ran out on day 8."]
+    == ["No valid Return of Heads from Census was enclosed. Yours was valid only through day 8."]
 }
 
 test "a carbon copy is shown on the desk that it reached, and is held against the branch there" {

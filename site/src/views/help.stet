@@ -4,7 +4,7 @@ pub view Help(on.close) {
   <dialog.Dialog class="help" aria-label="How to play" on.close={on.close()}>
     <h2 tabindex="-1" autofocus>"How to exist"</h2>
     <p>
-      "Get a Payslip out of Payroll in as few days as you can. Each form, friendship or reclassification takes a day."
+      "Get a Payslip out of Payroll in as few days as you can. Each form, friendship or reclassification takes a day, and weekends have been deleted too."
     </p>
     <dl>
       <dt>"Follow the string"</dt>

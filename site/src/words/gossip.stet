@@ -108,6 +108,8 @@ fn diary_entries(classification: Classification) -> List<Str> {
   }
 }
 
+pub const last_diary_entry = "We are real again. Maureen has opened the good biscuits."
+
 pub fn diary(classification: Classification, day: Int) -> Text {
   entries = diary_entries(classification)
   entries[(day - 1).floor_mod(entries.size)]

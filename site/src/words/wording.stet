@@ -31,7 +31,7 @@ pub fn objection(objection: Objection, certificates: [Certificate], day: Int) ->
 
 fn expiry(certificates: [Certificate], day: Int) -> Text {
   last_day = certificates.map(it => it.last_day()).max() else return ""
-  if last_day < day { " Yours ran out on day {last_day}." } else { "" }
+  if last_day < day { " Yours was valid only through day {last_day}." } else { "" }
 }
 
 fn quote(statement: Statement, certificates: [Certificate]) -> Text {

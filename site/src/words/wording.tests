@@ -9,9 +9,9 @@ test "a missing certificate is said to have run out only if it had by then" {
   plain = "No valid Grant of Position from Maps was enclosed."
   expect objection(missing, certificates, 1) == plain
   expect objection(missing, certificates, 3) == plain
-  expect objection(missing, certificates, 4) == "{plain} Yours ran out on day 3."
+  expect objection(missing, certificates, 4) == "{plain} Yours was valid only through day 3."
   expect objection(missing, certificates, 8) == plain
-  expect objection(missing, certificates, 9) == "{plain} Yours ran out on day 8."
+  expect objection(missing, certificates, 9) == "{plain} Yours was valid only through day 8."
 }
 
 test "a contradiction names both answers, and where each was read" {
