@@ -1,4 +1,5 @@
 import test_tabs { css, open_tab }
+import ../helpers { befriend, send }
 
 with test_tabs
 
@@ -25,4 +26,19 @@ test "choosing a department lights up what it wants" {
   expect tab.count(css(".demand.lit")) == 2
   tab.click("Census")
   expect tab.attribute(css(".demand.lit"), "data-link") == "maps to census"
+}
+
+test "an arrow points at the department that wants the certificate" {
+  tab = open_tab("/")
+  tip = tab.bounding_box(css(".demand[data-link='registry to maps'] path"))
+  maps = tab.bounding_box("Maps")
+  expect (tip.x - maps.x).abs() < 30.0 and maps.y < tip.y < maps.y + maps.height + 20.0
+}
+
+test "a card counts down the certificate that will last longest" {
+  tab = open_tab("/")
+  befriend(tab, "Fire", "Ms Ashby")
+  send(tab, "Fire")
+  send(tab, "Fire")
+  expect tab.texts(css("#holding-fire")) == ["7 days left"]
 }

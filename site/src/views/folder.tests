@@ -11,6 +11,8 @@ test "a friend overlooks what she said she would, until someone else is befriend
   expect tab.is_visible("Between us, our rule is that Staff must be “Three”.")
   send(tab, "Fire")
   expect tab.texts(css(".newest h3")) == ["Notice of No Fire"]
+  tab.click("Maps")
+  expect tab.has_text(css(".cost"), "You would lose Ms Ashby.")
   befriend(tab, "Maps", "Miss Lindqvist")
   expect tab.is_visible("Ms Ashby has heard, and is no longer your friend.")
   expect tab.texts(css(".terms")) == ["Issues the Grant of Position, valid for 8 days."]
@@ -67,6 +69,12 @@ test "a carbon copy is shown on the desk that it reached, and is held against th
   expect objections(tab) == [
     "Staff is “Three” on this form, but “None living” on our carbon copy of your Return of Heads of day 5.",
   ]
+
+  // Day 8 is lost, and by day 9 the copy has faded.
+  press(tab, "Wait a day")
+  expect tab.count(css(".carbon-copy")) == 0
+  send(tab, "Fire")
+  expect tab.texts(css(".newest h3")) == ["Notice of No Fire"]
 }
 
 test "of two certificates, the clerk reads the one that's chosen" {
