@@ -5,6 +5,8 @@ import ../views/ink
 import ./curl { Strip }
 
 const strips_in_sheet = 14
+
+// Blank paper ahead of the first letter, so that a new game already has a curl on the floor.
 const blank_leader = 36
 
 live total = game.fax.sheets.size * strips_in_sheet

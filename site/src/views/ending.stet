@@ -20,9 +20,12 @@ pub view Ending(pay_day: Int, on.new_case) {
       <div><dt>"Requests for page two"</dt><dd>{game.fax.page_two_count()}</dd></div>
     </dl>
     <p class="appraisal">{gossip.appraisal(pay_day, game.par)}</p>
+    // These appear where the Fax button was, so they mustn't take the rest of a double click.
     <div class="row">
-      <button class="primary" on.click={on.new_case()}>"Get deleted again"</button>
-      <button on.click={game.try_again()}>"Retry this case"</button>
+      <button class="primary" disabled={game.is_printing} on.click={on.new_case()}>
+        "Get deleted again"
+      </button>
+      <button disabled={game.is_printing} on.click={game.try_again()}>"Retry this case"</button>
     </div>
   </section>
 }

@@ -1,4 +1,4 @@
-import test_tabs { css, open_tab }
+import test_tabs { css, open_tab, wait }
 import ../helpers { date, get_as_far_as_census, objections, press, send }
 
 with test_tabs
@@ -37,4 +37,16 @@ test "page two shows three steps, takes no time, and isn't sent twice running" {
   press(tab, "Stuck? Ask for page two")
   expect tab.count(css(".procedure li")) == 3 and date(tab) == "Day 1, Monday"
   expect tab.attribute(css("button", text: "Stuck? Ask for page two"), "aria-disabled") == "true"
+}
+
+test "the case can be retried, but not until the payslip has printed" {
+  tab = open_tab("/")
+  get_as_far_as_census(tab)
+  send(tab, "Registry", ["Last Tuesday"])
+  for label in ["Payroll", "Last Tuesday", "Fax it to Payroll"] { tab.click(label) }
+
+  expect tab.is_disabled("Retry this case")
+  wait(1s)
+  tab.click("Retry this case")
+  expect date(tab) == "Day 1, Monday" and tab.is_visible("DELETED")
 }
