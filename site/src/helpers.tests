@@ -1,5 +1,6 @@
 // Steps and questions that the page tests share.
 import test_tabs { BrowserTab, css, wait }
+import ./rules/departments { Department }
 
 // Presses a button that uses the fax machine, and lets the reply print.
 pub fn press(tab: BrowserTab, label: Str) {
@@ -18,6 +19,13 @@ pub fn send(tab: BrowserTab, department: Str, answers: [Str] = []) {
 
 // What the newest sheet objects to.
 pub fn objections(tab: BrowserTab) -> List<Text> { tab.texts(css(".newest .objections li")) }
+
+// What the fax says that each certificate has left, from No. 1 on.
+pub fn days_on_fax(tab: BrowserTab) -> List<Text> { tab.texts(css(".remaining")).reversed() }
+
+pub fn card(tab: BrowserTab, department: Department) -> Text {
+  tab.texts(css("#holding-{department.name}")).join("")
+}
 
 pub fn befriend(tab: BrowserTab, department: Str, clerk: Str) {
   tab.click(department)

@@ -1,8 +1,9 @@
 // Plays generated cases through the page's own controls, by the route that each comes with.
 import test_tabs { BrowserTab, css, open_tab }
-import ./helpers { become, befriend, press }
+import ./helpers { become, befriend, card, date, days_on_fax, press }
 import ./rules/branch { Form }
 import ./rules/generator { CaseNumber, case_for }
+import ./rules/moves { Move }
 
 fn fill_in(tab: BrowserTab, form: Form) {
   tab.click(form.department.label)
@@ -11,23 +12,41 @@ fn fill_in(tab: BrowserTab, form: Form) {
   for serial in form.enclosures { tab.click("Enclose No. {serial + 1}") }
 }
 
+fn make_move(tab: BrowserTab, move: Move) {
+  match move {
+    :send(form) => {
+      fill_in(tab, form)
+      press(tab, "Fax it to {form.department.label}")
+    }
+    :befriend(department) => befriend(tab, department.label, department.clerk)
+    :reclassify(classification) => become(tab, classification.label)
+    :wait => press(tab, "Wait a day")
+  }
+}
+
+fn open_case(number: CaseNumber) -> BrowserTab {
+  tab = open_tab("/")
+  tab.store(:local, "kindly-resend-page-two", "\{\"case_number\": {number}}")
+  tab
+}
+
 test "a generated case's route wins in the page, in the official time" with test_tabs {
   set_time_limit(120s)
   number: CaseNumber = each(4001, 5002, 6027, 7003, 8001)
   case = case_for(number)
-  tab = open_tab("/")
-  tab.store(:local, "kindly-resend-page-two", "\{\"case_number\": {number}}")
-  for move in case.route {
-    match move {
-      :send(form) => {
-        fill_in(tab, form)
-        press(tab, "Fax it to {form.department.label}")
-      }
-      :befriend(department) => befriend(tab, department.label, department.clerk)
-      :reclassify(classification) => become(tab, classification.label)
-      :wait => press(tab, "Wait a day")
-    }
-  }
+  tab = open_case(number)
+  for move in case.route { make_move(tab, move) }
 
   expect tab.texts(css("dd"))[..3] == ["{case.par()}", "{case.par()}", "0"]
+}
+
+test "a museum that wins on a Friday keeps the certificates that end that day" with test_tabs {
+  set_time_limit(120s)
+  tab = open_case(4001)
+  for move in case_for(4001).route { make_move(tab, move) }
+
+  expect date(tab) == "Day 10, Friday"
+  expect days_on_fax(tab)
+    == ["Faded, and useless", "1 day left", "1 day left", "3 days left", "5 days left"]
+  expect card(tab, :fire) == "1 day left"
 }

@@ -1,5 +1,6 @@
-import test_tabs { css, open_tab, wait }
-import ../helpers { date, get_as_far_as_census, objections, press, send }
+import test_tabs { BrowserTab, css, open_tab, wait }
+import ../helpers { card, date, days_on_fax, get_as_far_as_census, objections, press, send }
+import ../rules/departments { Department }
 
 with test_tabs
 
@@ -49,4 +50,47 @@ test "the case can be retried, but not until the payslip has printed" {
   wait(1s)
   tab.click("Retry this case")
   expect date(tab) == "Day 1, Monday" and tab.is_visible("DELETED")
+}
+
+// Who issues Nos. 1 to 5 in the first case's own route.
+const issuers: List<Department> = [:fire, :maps, :census, :registry, :payroll]
+
+// How dark a department's certificate is on the fax, and on the floor.
+fn ink(tab: BrowserTab, issuer: Department) -> (Text, Text) {
+  on_fax = tab.attribute(css(".from-{issuer.name} .certificate"), "style")
+  on_floor = tab.attribute(css(":nth-child(1 of .seal.from-{issuer.name})"), "opacity")
+  (on_fax else panic("no certificate"), on_floor else panic("no seal"))
+}
+
+test "the winning fax ages no certificate, and nor does a reload" {
+  set_time_limit(120s)
+  tab = open_tab("/")
+  get_as_far_as_census(tab)
+  send(tab, "Registry", ["Last Tuesday"])
+  ink_before = issuers[..4].map(issuer => ink(tab, issuer))
+  send(tab, "Payroll", ["Three", "Last Tuesday"])
+  if each(false, true) { tab.reload() }
+
+  left: List<Text> = ["3 days left", "3 days left", "2 days left", "6 days left", "5 days left"]
+  expect date(tab) == "Day 7, Tuesday"
+  expect days_on_fax(tab) == left
+  expect issuers.map(issuer => card(tab, issuer)) == left
+  expect issuers[..4].map(issuer => ink(tab, issuer)) == ink_before
+  expect ink(tab, :payroll) == ("opacity: 1;", "1")
+  expect tab.texts(css("dd")) == ["7", "7", "0", "3", "0"]
+}
+
+test "a rejection from Payroll ages certificates, and what has faded stays faded after the win" {
+  tab = open_tab("/")
+  get_as_far_as_census(tab)
+  send(tab, "Registry", ["Last Tuesday"])
+  send(tab, "Payroll", ["Three", "1987"])
+  left: List<Text> = ["1 day left", "1 day left", "Faded, and useless", "4 days left"]
+  expect date(tab) == "Day 9, Thursday" and days_on_fax(tab) == left
+
+  send(tab, "Payroll", ["Three", "Last Tuesday"])
+  expect date(tab) == "Day 9, Thursday"
+  expect days_on_fax(tab) == left + ["5 days left"]
+  expect card(tab, :census) == "faded"
+  expect tab.texts(css(".newest .term")) == ["Valid for 5 days, through day 14"]
 }
