@@ -27,6 +27,22 @@ pub fn card(tab: BrowserTab, department: Department) -> Text {
   tab.texts(css("#holding-{department.name}")).join("")
 }
 
+// How dark a department's newest certificate is on the fax.
+pub fn ink_on_fax(tab: BrowserTab, issuer: Department) -> F64 {
+  newest = css(":nth-child(1 of .sheet:has(.from-{issuer.name})) .certificate")
+  style = tab.attribute(newest, "style") else panic("no ink")
+  (_, opacity) = style.replace(";", "").cut(':')
+  (opacity else "").trim().to_float() else panic("not a number")
+}
+
+// How dark the nearest of a department's certificates is on the floor, if any can be seen.
+pub fn ink_on_floor(tab: BrowserTab, issuer: Department) -> F64? {
+  nearest = css(":nth-child(1 of .seal.from-{issuer.name})")
+  if tab.count(nearest) == 0 { return none }
+  opacity = tab.attribute(nearest, "opacity") else panic("no ink")
+  opacity.to_float() else panic("not a number")
+}
+
 pub fn befriend(tab: BrowserTab, department: Str, clerk: Str) {
   tab.click(department)
   press(tab, "Befriend {clerk}")

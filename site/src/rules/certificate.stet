@@ -22,6 +22,7 @@ pub fn Certificate.is_valid_on(self, day: Int) -> Bool {
 // How many more days it can be used on, counting today.
 pub fn Certificate.days_left(self, today: Int) -> Int {
   claim 0 <= result <= @days
+  claim if today <= @issued_on { result == @days }
   claim if today > @issued_on {
     every day: Int {
       if day >= today { @is_valid_on(day) == (day < today + result) }

@@ -34,6 +34,10 @@ pub data Note { department: Department, answer: Answer }
 pub Note is Json
 
 pub type Correspondence { pub readonly branch: Branch, pub readonly sheets: List<Sheet> }
+  // A finished game stands at the day of reinstatement.
+  claim every certificate in @branch.certificates {
+    if certificate.issuer == :payroll { certificate.issued_on == @branch.today }
+  }
 
 // Any steps after reinstatement are ignored.
 pub fn Correspondence.new(bureaucracy: Bureaucracy, steps: [Step]) -> Correspondence {

@@ -33,6 +33,13 @@ pub fn play(edit branch: Branch, bureaucracy: Bureaucracy, move: Move) -> ignora
   claim branch.today > old branch.today
   claim every day in old branch.today + 1..branch.today { branch.classification.loses(day) }
 
+  // Winning costs no certificate any of its days.
+  claim if branch.is_reinstated() {
+    every held in old branch.certificates {
+      held.days_left(branch.today) == held.days_left(old branch.today)
+    }
+  }
+
   // Nobody is paid without a form that Payroll had no honest objection to.
   claim if branch.is_reinstated() and not old branch.is_reinstated() {
     move is :send(form)

@@ -1,5 +1,7 @@
 import test_tabs { BrowserTab, css, open_tab, wait }
-import ../helpers { card, date, days_on_fax, get_as_far_as_census, objections, press, send }
+import ../helpers {
+  card, date, days_on_fax, get_as_far_as_census, ink_on_fax, ink_on_floor, objections, press, send,
+}
 import ../rules/departments { Department }
 
 with test_tabs
@@ -56,10 +58,8 @@ test "the case can be retried, but not until the payslip has printed" {
 const issuers: List<Department> = [:fire, :maps, :census, :registry, :payroll]
 
 // How dark a department's certificate is on the fax, and on the floor.
-fn ink(tab: BrowserTab, issuer: Department) -> (Text, Text) {
-  on_fax = tab.attribute(css(".from-{issuer.name} .certificate"), "style")
-  on_floor = tab.attribute(css(":nth-child(1 of .seal.from-{issuer.name})"), "opacity")
-  (on_fax else panic("no certificate"), on_floor else panic("no seal"))
+fn ink(tab: BrowserTab, issuer: Department) -> (F64, F64) {
+  (ink_on_fax(tab, issuer), ink_on_floor(tab, issuer) else panic("no seal"))
 }
 
 test "the winning fax ages no certificate, and nor does a reload" {
@@ -76,7 +76,7 @@ test "the winning fax ages no certificate, and nor does a reload" {
   expect days_on_fax(tab) == left
   expect issuers.map(issuer => card(tab, issuer)) == left
   expect issuers[..4].map(issuer => ink(tab, issuer)) == ink_before
-  expect ink(tab, :payroll) == ("opacity: 1;", "1")
+  expect ink(tab, :payroll) == (1.0, 1.0)
   expect tab.texts(css("dd")) == ["7", "7", "0", "3", "0"]
 }
 
