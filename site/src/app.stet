@@ -18,7 +18,7 @@ view Page() {
 
   // A new case may not have the department that was selected, but it always has Payroll.
   live desk = game.bureaucracy.desk(@selected) else game.bureaucracy.desk(:payroll)
-  live day = game.fax.pay_day() else game.branch.today
+  live day = game.branch.today
   live loses_tomorrow = game.branch.classification.loses(game.branch.today + 1)
 
   fn open_form(department: Department) {

@@ -13,6 +13,8 @@ pub fn route_from(case: Case, branch: Branch) -> List<Move> {
 // No mistake is permanent. An office whose papers have all faded, and whose only friend is in
 // Payroll, is as good as new, so on a Monday it can take the case's own route.
 fn fresh_start(case: Case, stuck: Branch) -> List<Move> {
+  require not stuck.is_reinstated()  // Its calendar has stopped, so it would wait for ever.
+
   var moves = List<Move>(), branch = stuck
   while tidying_move(branch) is some(move) {
     play(edit branch, case.bureaucracy, move)

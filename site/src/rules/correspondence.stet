@@ -62,7 +62,6 @@ fn Correspondence.record(edit self, bureaucracy: Bureaucracy, move: Move) {
   before = @branch
   reply = play(edit @branch, bureaucracy, move)
   @sheets.push(Sheet { day: before.today, letter: letter_for(before, move, reply) })
-  if @branch.is_reinstated() { return }
   for day in before.today + 1..@branch.today {
     @sheets.push(Sheet { day, letter: :lost_day(@branch.classification) })
   }

@@ -64,6 +64,13 @@ test "case 6001 is what it has always been" {
   expect case.par() == 10
 }
 
+test "case 4134, which depends on how the planner ranks winners, is what it has always been" {
+  case = case_for(4134)
+  expect case.bureaucracy.desks.map(it => it.department)
+    == [:stationery, :fire, :registry, :payroll]
+  expect case.par() == 7
+}
+
 test "case 4771, which takes over 200 drafts, doesn't fall back on the first case" {
   expect case_for(4771).bureaucracy.desks.size == 4
 }

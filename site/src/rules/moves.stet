@@ -29,8 +29,14 @@ pub fn play(edit branch: Branch, bureaucracy: Bureaucracy, move: Move) -> ignora
     branch.certificates == old branch.certificates
   }
 
-  // A move takes one day, and no other day passes unless the classification loses it.
-  claim branch.today > old branch.today
+  // The calendar stops at reinstatement. Until then a move takes one day, and no other day passes
+  // unless the classification loses it.
+  claim if branch.is_reinstated() {
+    branch.today == old branch.today
+  } else {
+    branch.today > old branch.today
+  }
+
   claim every day in old branch.today + 1..branch.today { branch.classification.loses(day) }
 
   // Winning costs no certificate any of its days.
@@ -59,7 +65,7 @@ pub fn play(edit branch: Branch, bureaucracy: Bureaucracy, move: Move) -> ignora
   }
 
   if reply is :approved(certificate) { branch.certificates.push(certificate) }
-  branch.today = branch.classification.day_after(branch.today)
+  if not branch.is_reinstated() { branch.today = branch.classification.day_after(branch.today) }
   reply
 }
 

@@ -17,12 +17,16 @@ pub fn find_route(bureaucracy: Bureaucracy, start: Branch, most_moves: Int) -> L
   for moves_left in reverse 0..most_moves {
     next = successors(bureaucracy, options, beam)
     winners = next.filter(attempt => attempt.branch.is_reinstated())
-    if winners.min_by(attempt => attempt.branch.today) is some(winner) { return winner.moves }
+    if winners.min_by(attempt => rank(attempt.branch)) is some(winner) { return winner.moves }
     beam = most_promising(bureaucracy, next, moves_left)
   }
 
   none
 }
+
+// Winners are ranked by their next working day, so one that's paid a day later can tie. Which one
+// is chosen decides what a case number means, so ranking them otherwise would scramble saved games.
+fn rank(winner: Branch) -> Int { winner.classification.day_after(winner.today) }
 
 fn successors(bureaucracy: Bureaucracy, options: Options, beam: [Attempt]) -> List<Attempt> {
   var next = List<Attempt>()
