@@ -1,5 +1,5 @@
 import test_tabs { BrowserTab, css, open_tab }
-import ../helpers { become, befriend, press, send }
+import ../helpers { become, befriend, ink_on_floor, press, send }
 import ./curl
 
 test "the room and its diary follow the classification" with test_tabs {
@@ -13,11 +13,7 @@ test "the room and its diary follow the classification" with test_tabs {
   expect tab.is_visible("Stapler at Rest") and tab.count(css(".wheel")) == 0
 }
 
-// How dark the certificate from Fire is, where it lies on the floor.
-fn ink_on_floor(tab: BrowserTab) -> F64 {
-  opacity = tab.attribute(css(".seal.from-fire:last-of-type"), "opacity") else panic("no seal")
-  opacity.to_float() else panic("not a number")
-}
+fn ink_of_fire(tab: BrowserTab) -> F64 { ink_on_floor(tab, :fire) else panic("no seal") }
 
 test "the paper grows by a sheet a day, and a certificate on the floor fades" with test_tabs {
   tab = open_tab("/")
@@ -25,12 +21,12 @@ test "the paper grows by a sheet a day, and a certificate on the floor fades" wi
   befriend(tab, "Fire", "Ms Ashby")
   send(tab, "Fire")
   expect tab.count(css(".strip")) == at_first + 28
-  expect ink_on_floor(tab) == 1.0
+  expect ink_of_fire(tab) == 1.0
   for _ in 0..6 { press(tab, "Wait a day") }
 
-  expect 0.5 < ink_on_floor(tab) < 0.6
+  expect 0.5 < ink_of_fire(tab) < 0.6
   press(tab, "Wait a day")
-  expect ink_on_floor(tab) < 0.2
+  expect ink_of_fire(tab) < 0.2
 }
 
 test "a fax that's longer than the floor runs out of the picture" with test_tabs {
