@@ -1,6 +1,17 @@
 #!/bin/sh
 # Generates and checks all 5,000 cases. Run it from the project's top after changing a rule.
 set -e
-report=$(stet eval --for 20m site/src/rules/generator.stet 'check_case(CaseNumber(each(4000..9000)))')
-echo "$report"
-echo "$report" | grep -q '=> ok (all 5000 cases)'
+
+# Evaluates $2 in the module $1, and fails unless the report says $3.
+check() {
+  report=$(stet eval --for 20m "site/src/rules/$1" "$2")
+  echo "$report"
+  echo "$report" | grep -qF "$3"
+}
+
+check generator.stet 'check_case(CaseNumber(each(4000..9000)))' '=> ok (all 5000 cases)'
+
+# A saved game is only a number and some moves, so no case may change.
+check generator.stet \
+  'size = each(4..9); fingerprint(size, 1000) == ["738e849e", "f96004d8", "6f6d3ae5", "64b2d13f", "ce2f0e8d"][size - 4]' \
+  '=> true (all 5 cases)'

@@ -1,3 +1,7 @@
+import codec
+import json
+import sha256 { sha256 }
+import ./bureaucracy { Demand, Desk }
 import ./departments { Department }
 import ./moves { Move }
 
@@ -73,4 +77,43 @@ test "case 4134, which depends on how the planner ranks winners, is what it has 
 
 test "case 4771, which takes over 200 drafts, doesn't fall back on the first case" {
   expect case_for(4771).bureaucracy.desks.size == 4
+}
+
+fn spelled_demand(demand: Demand) -> Str {
+  match demand {
+    :approval(issuer) => issuer.name
+    :answer(answer) => answer.name
+  }
+}
+
+fn spelled_desk(desk: Desk) -> Text {
+  rules = desk.rules.map(it => "{spelled_demand(it.demand)} unless {it.exempts?.name else "never"}")
+  favour: Text = match desk.favour {
+    :overlooks(demand) => "overlooks {spelled_demand(demand)}"
+    :loses_copy => "loses copy"
+    :extra_ink => "extra ink"
+    :sympathy => "sympathy"
+  }
+
+  questions = desk.questions.map(it => it.name).join(" ")
+  terms = "{desk.valid_days} days, copied to {desk.copies_to?.name else "nobody"}"
+  [desk.department.name, questions, rules.join(", "), terms, favour].join("; ")
+}
+
+// Covers every rule and route in `count` cases of one size. slow/every_case.sh asks for them all.
+fn fingerprint(size: Int, count: Int) -> Text {
+  var spelled = ""
+  for index in 0..count {
+    case = case_for(CaseNumber(size * 1000 + index))
+    spelled.add("{case.bureaucracy.desks.map(spelled_desk).join("\n")}\n")
+    spelled.add("{json.encode(case.route)}\n")
+  }
+
+  codec.hex(sha256(spelled)[..4])
+}
+
+test "the first ten cases of each size have the rules and routes that they always had" {
+  set_time_limit(120s)
+  expect [4, 5, 6, 7, 8].map(size => fingerprint(size, 10))
+    == ["9a5446c3", "45a3a99b", "f3578bbc", "4f468f3c", "54fe7887"]
 }
