@@ -5,7 +5,7 @@ import ./bureaucracy { Bureaucracy, Desk, extra_ink_days }
 import ./certificate { Certificate }
 import ./classifications { Classification }
 import ./departments { Department }
-import ./regulations { is_in_order, really_fails }
+import ./regulations { is_in_order, leaves_nothing_out, really_fails }
 import ./review { Objection, objections }
 
 pub type Move = send(Form) | befriend(Department) | reclassify(Classification) | wait
@@ -69,7 +69,8 @@ pub fn play(edit branch: Branch, bureaucracy: Bureaucracy, move: Move) -> ignora
   reply
 }
 
-// A form that's in order is approved as it was filled in. Any other is rejected for true reasons.
+// A form that's in order is approved as it was filled in. Any other is rejected for all of its faults,
+// and for nothing else.
 spec fn is_fair(desk: Desk, branch: Branch, form: Form, reply: Reply) -> Bool {
   match reply {
     :approved(certificate) => is_in_order(desk, branch, form)
@@ -79,6 +80,7 @@ spec fn is_fair(desk: Desk, branch: Branch, form: Form, reply: Reply) -> Bool {
       and has_stated_terms(desk, branch, certificate)
     :rejected(reasons) => not reasons.is_empty()
       and every reason in reasons { really_fails(desk, branch, form, reason) }
+      and leaves_nothing_out(desk, branch, form, reasons)
     :no_reply => false
   }
 }

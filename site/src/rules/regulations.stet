@@ -58,6 +58,25 @@ pub spec fn really_fails(desk: Desk, branch: Branch, form: Form, objection: Obje
   }
 }
 
+// Every requirement that the form fails is named. Of its contradictions, just one is.
+pub spec fn leaves_nothing_out(
+  desk: Desk,
+  branch: Branch,
+  form: Form,
+  reasons: [Objection],
+) -> Bool {
+  reasons.count(reason => reason is :contradiction(_, _)) <= 1
+    and every objection: Objection {
+      if really_fails(desk, branch, form, objection) {
+        if objection is :contradiction(_, _) {
+          any reason in reasons { reason is :contradiction(_, _) }
+        } else {
+          reasons.has(objection)
+        }
+      }
+    }
+}
+
 // No objection could honestly be made.
 pub spec fn is_in_order(desk: Desk, branch: Branch, form: Form) -> Bool {
   every objection: Objection { not really_fails(desk, branch, form, objection) }

@@ -2,7 +2,7 @@
 import ./answers { Answer, Topic }
 import ./branch { Branch, Form }
 import ./bureaucracy { Demand, Desk }
-import ./regulations { is_in_order, reached, really_fails }
+import ./regulations { is_in_order, leaves_nothing_out, reached, really_fails }
 
 // How a declaration got to a desk. A certificate is given by its serial number.
 pub type Source = form | enclosure(Int) | carbon_copy(Int)
@@ -18,6 +18,7 @@ pub type Objection =
 // Everything that's wrong with a form, though only the first contradiction is named.
 pub fn objections(desk: Desk, branch: Branch, form: Form) -> List<Objection> {
   claim every objection in result { really_fails(desk, branch, form, objection) }
+  claim leaves_nothing_out(desk, branch, form, result)
   claim result.is_empty() == is_in_order(desk, branch, form)
 
   blanks = desk.questions.filter(topic => not form.answers.any(answer => answer.topic == topic))

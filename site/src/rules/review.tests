@@ -67,6 +67,20 @@ test "a ship is exempt, but has to say that it's at sea" {
     == [:broken_oath(:at_sea)]
 }
 
+test "a broken oath and a contradiction are named along with everything else" {
+  ship = Branch { ..holder, classification: :ship }
+  form = Form { department: :fire, answers: [:underground], enclosures: [0] }
+  expect objections(fire, ship, form) == [
+    :unanswered(:staff),
+    :unmet(:answer(:three)),
+    :broken_oath(:at_sea),
+    :contradiction(
+      Statement { answer: :underground, source: :form },
+      Statement { answer: :at_sea, source: :enclosure(0) },
+    ),
+  ]
+}
+
 test "only the department's own clerk can overlook its rule" {
   form = Form { ..good_form, answers: [:migratory, :at_sea] }
   expect objections(fire, Branch { ..holder, friend: :fire }, form) == []
