@@ -22,6 +22,8 @@ pub data Form { department: Department, answers: List<Answer> = [], enclosures: 
 pub Form is Json
 
 pub fn Branch.is_reinstated(self) -> Bool {
+  claim result == any held in @certificates { held.issuer == :payroll }
+
   @certificates.any(certificate => certificate.issuer == :payroll)
 }
 

@@ -10,6 +10,10 @@ pub table Weekday | label: Str {
 
 pub const first_day = 1
 
-pub fn weekday_of(day: Int) -> Weekday { Weekday.all[(day - first_day).floor_mod(5)] }
+pub fn weekday_of(day: Int) -> Weekday {
+  claim (day - 1 - Int(result)) % 5 == 0
+
+  Weekday.all[(day - first_day).floor_mod(5)]
+}
 
 expect [1, 2, 5, 6, 13].map(weekday_of) == [:monday, :tuesday, :friday, :monday, :wednesday]

@@ -14,7 +14,15 @@ pub table Classification | label: Str    | oath: Answer?  | lost_day: Weekday? {
 
 pub Classification is Json
 
-pub fn Classification.loses(self, day: Int) -> Bool { @lost_day == weekday_of(day) }
+claim every it: Classification {
+  (it.oath is none) == (it == :office) and (it.lost_day is none) == (it == :office)
+}
+
+pub fn Classification.loses(self, day: Int) -> Bool {
+  claim result == (@lost_day is some(weekday) and (day - 1 - Int(weekday)) % 5 == 0)
+
+  @lost_day == weekday_of(day)
+}
 
 // The next day on which the fax machine can be used.
 pub fn Classification.day_after(self, day: Int) -> Int {

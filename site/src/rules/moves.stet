@@ -29,6 +29,11 @@ pub fn play(edit branch: Branch, bureaucracy: Bureaucracy, move: Move) -> ignora
     branch.certificates == old branch.certificates
   }
 
+  // The friend and the classification change only when they're chosen, and to what was chosen.
+  claim branch.friend == if move is :befriend(chosen) { some(chosen) } else { old branch.friend }
+  claim branch.classification
+    == if move is :reclassify(chosen) { chosen } else { old branch.classification }
+
   // The calendar stops at reinstatement. Until then a move takes one day, and no other day passes
   // unless the classification loses it.
   claim if branch.is_reinstated() {
@@ -38,6 +43,9 @@ pub fn play(edit branch: Branch, bureaucracy: Bureaucracy, move: Move) -> ignora
   }
 
   claim every day in old branch.today + 1..branch.today { branch.classification.loses(day) }
+
+  // No move is made on a day that's lost.
+  claim branch.is_reinstated() or not branch.classification.loses(branch.today)
 
   // Winning costs no certificate any of its days.
   claim if branch.is_reinstated() {
@@ -69,8 +77,8 @@ pub fn play(edit branch: Branch, bureaucracy: Bureaucracy, move: Move) -> ignora
   reply
 }
 
-// A form that's in order is approved as it was filled in. Any other is rejected for all of its faults,
-// and for nothing else.
+// A form that's in order is approved as it was filled in. Any other is rejected for all of its
+// faults, and for nothing else.
 spec fn is_fair(desk: Desk, branch: Branch, form: Form, reply: Reply) -> Bool {
   match reply {
     :approved(certificate) => is_in_order(desk, branch, form)

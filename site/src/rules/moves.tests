@@ -51,3 +51,16 @@ test "a favour lasts until another clerk is befriended" {
 test "a form to a department that doesn't exist goes unanswered" {
   expect replay(two_desks, [:send(Form { department: :drains })]) == Branch { today: 2 }
 }
+
+test "a friend and a classification outlast every other kind of move" {
+  refused = Move.send(Form { department: :maps })
+  branch = replay(two_desks, [:befriend(:maps), :reclassify(:ship), refused, :wait, ask_maps])
+  expect branch.friend == :maps and branch.classification == :ship
+  expect replay(two_desks, [:reclassify(:ship), :befriend(:maps)]).classification == :ship
+}
+
+test "the day on which a classification is accepted isn't lost, but that day next week is" {
+  rest_of_week = List.filled(4, Move.wait)
+  expect replay(two_desks, [:reclassify(:museum)]).today == 2
+  expect replay(two_desks, [Move.reclassify(:museum)] + rest_of_week).today == 7
+}
