@@ -15,3 +15,8 @@ check generator.stet 'check_case(CaseNumber(each(4000..9000)))' '=> ok (all 5000
 check generator.stet \
   'size = each(4..9); fingerprint(size, 1000) == ["738e849e", "f96004d8", "6f6d3ae5", "64b2d13f", "ce2f0e8d"][size - 4]' \
   '=> true (all 5 cases)'
+
+# Page two is asked for after every move, and after every three.
+for stride in 1 3; do
+  check advice.stet "check_advice(CaseNumber(each(4000..9000)), $stride)" '=> ok (all 5000 cases)'
+done

@@ -2,9 +2,9 @@
 import json
 import test_tabs { BrowserTab, css, open_tab }
 import ./helpers { card, date, days_on_fax, ink_on_fax, ink_on_floor }
-import ./rules/advice { route_from }
+import ./rules/advice { page_two }
 import ./rules/certificate { Certificate }
-import ./rules/correspondence { Step }
+import ./rules/correspondence { Correspondence, Step }
 import ./rules/generator { CaseNumber, case_for }
 import ./rules/moves { Move, replay }
 import ./views/ink
@@ -56,7 +56,7 @@ test "days left and ink count from the date shown" (number: CaseNumber, delay: D
   set_time_limit(120s)
   case = case_for(number)
   waits = List.filled(delay, Move.wait)
-  moves = waits + route_from(case, replay(case.bureaucracy, waits))
+  moves = waits + page_two(case, Correspondence(case.bureaucracy, waits.map(it => Step.move(it))))
   tab = open_tab("/")
   for made in delay..=moves.size {
     steps = json.encode(moves[..made].map(move => Step.move(move)))

@@ -19,9 +19,6 @@ Saved is Json
 // About as long as a sheet takes to come out of the machine.
 const printing_time = 700ms
 
-// The rest of page two is always smudged.
-const legible_lines = 3
-
 live saved = storage.slot("kindly-resend-page-two", Saved {})
 
 pub live case_number = @saved.value.case_number
@@ -57,8 +54,7 @@ pub live has_page_two = @fax.sheets.last()?.letter is some(:page_two(_))
 
 pub fn ask_for_page_two() {
   if @is_printing or @has_page_two { return }
-  route = advice.route_from(@case, @branch)
-  take_step(:page_two(route[..min(route.size, legible_lines)]))
+  take_step(:page_two(advice.page_two(@case, @fax)))
 }
 
 pub fn open_case(number: CaseNumber) { start(Saved { case_number: number }) }

@@ -1,9 +1,12 @@
 // Plays generated cases through the page's own controls, by the route that each comes with.
+import json { Json }
 import test_tabs { BrowserTab, css, open_tab }
 import ./helpers { become, befriend, card, date, days_on_fax, press }
 import ./rules/branch { Form }
+import ./rules/correspondence { Step }
 import ./rules/generator { CaseNumber, case_for }
 import ./rules/moves { Move }
+import ./words/wording
 
 fn fill_in(tab: BrowserTab, form: Form) {
   tab.click(form.department.label)
@@ -38,6 +41,32 @@ test "a generated case's route wins in the page, in the official time" with test
   for move in case.route { make_move(tab, move) }
 
   expect tab.texts(css("dd"))[..3] == ["{case.par()}", "{case.par()}", "0"]
+}
+
+data Save { steps: List<Step> }
+
+Save is Json
+
+// The move that the first line of the newest page two asks for.
+fn first_advice(tab: BrowserTab) -> Move {
+  save = json.decode<Save>(tab.stored(:local, "kindly-resend-page-two") else "")
+  some(:page_two([move, ..])) = save.steps.last() else panic("no page two")
+  expect tab.texts(css(".newest .procedure li")).first() == wording.instruction(move)
+  move
+}
+
+test "asking for page two after every move wins case 8435, which once went in circles"
+    with test_tabs {
+  set_time_limit(120s)
+  tab = open_case(8435)
+  for _ in 0..14 {
+    if tab.is_visible("You exist.") { break }
+    press(tab, "Stuck? Ask for page two")
+    tab.reload()
+    make_move(tab, first_advice(tab))
+  }
+
+  expect tab.texts(css("dd"))[..3] == ["14", "14", "0"]
 }
 
 test "a museum that wins on a Friday keeps the certificates that end that day" with test_tabs {

@@ -1,13 +1,38 @@
 // Page two of the notice of deletion, which says what to do. It starts from wherever the branch is.
+// A route here is a whole game from day 1, so it stays the same route as the player follows it.
 import ./branch { Branch, Form }
+import ./bureaucracy { Bureaucracy }
 import ./calendar { weekday_of }
 import ./case { Case }
-import ./moves { Move, play }
+import ./correspondence { Correspondence }
+import ./moves { Move, play, replay }
 import ./planner
 
-pub fn route_from(case: Case, branch: Branch) -> List<Move> {
-  most_moves = case.route.size + 8
-  planner.find_route(case.bureaucracy, branch, most_moves) else fresh_start(case, branch)
+// The moves that are still to be made.
+pub fn page_two(case: Case, fax: Correspondence) -> List<Move> {
+  best_route(case, fax.moves, fax.advised_route)[fax.moves.size..]
+}
+
+// The planner can miss a route that it found a move earlier, so on its own it may lead the player
+// round in circles. A route that they're already on is only given up for one that pays sooner.
+fn best_route(case: Case, made: [Move], advised: [Move]) -> List<Move> {
+  bureaucracy = case.bureaucracy
+  branch = replay(bureaucracy, made)
+  var routes = List<List<Move>>()
+  if is_on(bureaucracy, advised, made) { routes.push(made + advised[made.size..]) }
+  if is_on(bureaucracy, case.route, made) { routes.push(made + case.route[made.size..]) }
+  if planner.find_route(bureaucracy, branch, case.route.size + 8) is some(found) {
+    routes.push(made + found)
+  }
+
+  routes.push(made + fresh_start(case, branch))
+  winners = routes.filter(route => replay(bureaucracy, route).is_reinstated())
+  winners.min_by(route => replay(bureaucracy, route).today) else panic("a fresh start always works")
+}
+
+// Other moves count if they came to the same thing, as when another certificate was enclosed.
+fn is_on(bureaucracy: Bureaucracy, route: [Move], made: [Move]) -> Bool {
+  made.size <= route.size and replay(bureaucracy, route[..made.size]) == replay(bureaucracy, made)
 }
 
 // No mistake is permanent. An office whose papers have all faded, and whose only friend is in

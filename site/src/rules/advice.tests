@@ -1,27 +1,48 @@
 import random
+import ./correspondence { Step }
 import ./generator { CaseNumber, case_for }
 import ./options { Options }
 
 // Legal moves at random leave awkward certificates and carbon copies all over the building.
-fn wander(case: Case, seed: Int) -> Branch {
-  var rng = random.new(seed), branch = Branch {}
+fn wander(case: Case, seed: Int) -> List<Move> {
+  var rng = random.new(seed), branch = Branch {}, made = List<Move>()
   for _ in 0..rng.between(1, 25) {
     moves = Options(case.bureaucracy)
       .moves(case.bureaucracy, branch)
       .filter(move => move is not :send(Form { department: :payroll, .. }))
     forms = moves.filter(move => move is :send(_))
     choices = if not forms.is_empty() and rng.chance(0.7) { forms } else { moves }
-    play(edit branch, case.bureaucracy, choices[rng.below(choices.size)])
+    move = choices[rng.below(choices.size)]
+    play(edit branch, case.bureaucracy, move)
+    made.push(move)
   }
 
-  branch
+  made
 }
 
-fn after(case: Case, start: Branch, moves: [Move]) -> Branch {
-  var branch = start
-  for move in moves { play(edit branch, case.bureaucracy, move) }
+fn steps_of(moves: [Move]) -> List<Step> { moves.map(move => Step.move(move)) }
 
-  branch
+// After `made`, asks for page two and follows `stride` lines from the fax, again and again. Returns
+// the day on which that gets the branch paid, which no page two may have put off.
+fn follow(case: Case, made: [Move], stride: Int) -> Int {
+  var steps = steps_of(made), promised = Int.max_value()
+  loop {
+    fax = Correspondence(case.bureaucracy, steps)
+    if fax.pay_day() is some(day) {
+      expect day == promised
+      expect fax.rejection_count() == 0
+      return day
+    }
+
+    steps.push(:page_two(page_two(case, fax)))
+    asked = Correspondence(case.bureaucracy, steps)
+    ending = replay(case.bureaucracy, asked.advised_route)
+    expect ending.is_reinstated() and ending.today <= promised
+    promised = ending.today
+
+    some(:page_two(lines)) = asked.sheets.last()?.letter else panic("no page two")
+    steps.append(steps_of(lines[..min(lines.size, stride)]))
+  }
 }
 
 const numbers: List<CaseNumber> = [1, 4007, 5120, 6333, 7041, 8650]
@@ -31,24 +52,40 @@ test "starting afresh works from wherever a branch has wandered" {
   for number in numbers {
     case = case_for(number)
     for seed in 0..40 {
-      lost = wander(case, seed)
-      expect after(case, lost, fresh_start(case, lost)).is_reinstated()
+      made = wander(case, seed)
+      route = made + fresh_start(case, replay(case.bureaucracy, made))
+      expect replay(case.bureaucracy, route).is_reinstated()
     }
   }
 }
 
 test "someone who asks again after every move still gets paid" {
   set_time_limit(120s)
-  for number in numbers {
-    case = case_for(number)
-    for seed in 0..3 {
-      var branch = wander(case, seed)
-      for _ in 0..30 {
-        if branch.is_reinstated() { break }
-        branch = after(case, branch, route_from(case, branch)[..1])
-      }
+  case = case_for(each(numbers))
+  for seed in 0..3 { _ = follow(case, wander(case, seed), 1) }
+}
 
-      expect branch.is_reinstated()
-    }
-  }
+// slow/every_case.sh runs this on every number.
+fn check_advice(number: CaseNumber, stride: Int) {
+  case = case_for(number)
+  expect follow(case, [], stride) <= case.par()
+}
+
+// The first two used to go round in circles, and the others to be paid late.
+test "following page two from day 1 takes no longer than the official procedure" {
+  set_time_limit(120s)
+  check_advice(each(8435, 8651, 8893, 7110, 7753), each(1, 3))
+}
+
+test "someone who set out on the official procedure unaided is kept on it" {
+  set_time_limit(120s)
+  case = case_for(8435)
+  expect follow(case, case.route[..each(1, 2, 3)], 3) <= case.par()
+}
+
+test "a save that has only the legible lines of page two still gets a whole route" {
+  case = case_for(1)
+  old_save = [Step.page_two([:wait, :wait, :wait]), :move(:wait)]
+  fax = Correspondence(case.bureaucracy, old_save)
+  expect replay(case.bureaucracy, fax.moves + page_two(case, fax)).is_reinstated()
 }

@@ -9,11 +9,14 @@ import ./departments { Department }
 import ./moves { Move, Reply, play }
 import ./review { Objection }
 
-// Asking for page two takes no time. Its lines are saved so that they needn't be searched for
-// again.
+// Asking for page two takes no time. All of its lines are saved, even the smudged ones, so that the
+// next page two can carry on from them. An older save has only the legible ones.
 pub type Step = move(Move) | page_two(List<Move>)
 
 pub Step is Json
+
+// The rest of page two is always smudged.
+const legible_lines = 3
 
 pub type Letter =
   | deletion
@@ -33,7 +36,13 @@ pub data Note { department: Department, answer: Answer }
 
 pub Note is Json
 
-pub type Correspondence { pub readonly branch: Branch, pub readonly sheets: List<Sheet> }
+// `advised_route` is the whole game as the latest page two would have it go, from day 1.
+pub type Correspondence {
+  pub readonly branch: Branch,
+  pub readonly sheets: List<Sheet>,
+  pub readonly moves: List<Move> = [],
+  pub readonly advised_route: List<Move> = [],
+}
   // A finished game stands at the day of reinstatement.
   claim every certificate in @branch.certificates {
     if certificate.issuer == :payroll { certificate.issued_on == @branch.today }
@@ -51,16 +60,23 @@ pub fn Correspondence.new(bureaucracy: Bureaucracy, steps: [Step]) -> Correspond
     if fax.branch.is_reinstated() { break }
     match step {
       :move(move) => fax.record(bureaucracy, move)
-      :page_two(lines) => fax.sheets.push(Sheet { day: fax.branch.today, letter: :page_two(lines) })
+      :page_two(lines) => fax.resend_page_two(lines)
     }
   }
 
   fax
 }
 
+fn Correspondence.resend_page_two(edit self, lines: [Move]) {
+  @advised_route = @moves + lines
+  legible = lines[..min(lines.size, legible_lines)]
+  @sheets.push(Sheet { day: @branch.today, letter: :page_two(legible) })
+}
+
 fn Correspondence.record(edit self, bureaucracy: Bureaucracy, move: Move) {
   before = @branch
   reply = play(edit @branch, bureaucracy, move)
+  @moves.push(move)
   @sheets.push(Sheet { day: before.today, letter: letter_for(before, move, reply) })
   for day in before.today + 1..@branch.today {
     @sheets.push(Sheet { day, letter: :lost_day(@branch.classification) })

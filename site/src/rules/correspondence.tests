@@ -29,6 +29,14 @@ test "page two takes no time" {
   expect fax.branch.today == 1 and fax.page_two_count() == 1
 }
 
+test "page two shows three lines, and the rest of its route is remembered" {
+  route = first_case.route
+  steps = [Step.move(route[0]), :page_two(route[1..]), :move(route[1])]
+  fax = Correspondence(first_case.bureaucracy, steps)
+  expect fax.sheets[3] == Sheet { day: 2, letter: :page_two(route[1..4]) }
+  expect fax.moves == route[..2] and fax.advised_route == route
+}
+
 test "what a department insists on is learned from its rejection or its clerk" {
   expect fax_of([]).notes(first_case.bureaucracy) == []
   expect fax_of([:send(honest_census), :befriend(:registry)]).notes(first_case.bureaucracy) == [

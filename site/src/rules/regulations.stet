@@ -65,16 +65,15 @@ pub spec fn leaves_nothing_out(
   form: Form,
   reasons: [Objection],
 ) -> Bool {
-  reasons.count(reason => reason is :contradiction(_, _)) <= 1
-    and every objection: Objection {
-      if really_fails(desk, branch, form, objection) {
-        if objection is :contradiction(_, _) {
-          any reason in reasons { reason is :contradiction(_, _) }
-        } else {
-          reasons.has(objection)
-        }
+  reasons.count(reason => reason is :contradiction(_, _)) <= 1 and every objection: Objection {
+    if really_fails(desk, branch, form, objection) {
+      if objection is :contradiction(_, _) {
+        any reason in reasons { reason is :contradiction(_, _) }
+      } else {
+        reasons.has(objection)
       }
     }
+  }
 }
 
 // No objection could honestly be made.
