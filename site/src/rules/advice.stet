@@ -16,6 +16,13 @@ pub fn page_two(case: Case, fax: Correspondence) -> List<Move> {
 // The planner can miss a route that it found a move earlier, so on its own it may lead the player
 // round in circles. A route that they're already on is only given up for one that pays sooner.
 fn best_route(case: Case, made: [Move], advised: [Move]) -> List<Move> {
+  claim begins_with(result, made)
+  claim replay(case.bureaucracy, result).is_reinstated()
+
+  // Following page two never puts off the day of payment, and nor does leaving the official route.
+  claim if begins_with(advised, made) { is_no_later(case.bureaucracy, result, advised) }
+  claim if begins_with(case.route, made) { is_no_later(case.bureaucracy, result, case.route) }
+
   bureaucracy = case.bureaucracy
   branch = replay(bureaucracy, made)
   var routes = List<List<Move>>()
@@ -28,6 +35,16 @@ fn best_route(case: Case, made: [Move], advised: [Move]) -> List<Move> {
   routes.push(made + fresh_start(case, branch))
   winners = routes.filter(route => replay(bureaucracy, route).is_reinstated())
   winners.min_by(route => replay(bureaucracy, route).today) else panic("a fresh start always works")
+}
+
+spec fn begins_with(route: [Move], made: [Move]) -> Bool {
+  made.size <= route.size and route[..made.size] == made
+}
+
+spec fn is_no_later(bureaucracy: Bureaucracy, route: [Move], other: [Move]) -> Bool {
+  if replay(bureaucracy, other).is_reinstated() {
+    replay(bureaucracy, route).today <= replay(bureaucracy, other).today
+  }
 }
 
 // Other moves count if they came to the same thing, as when another certificate was enclosed.
