@@ -5,11 +5,14 @@ import ./bureaucracy { Bureaucracy }
 import ./calendar { weekday_of }
 import ./case { Case }
 import ./correspondence { Correspondence }
+import ./history { begins_with }
 import ./moves { Move, play, replay }
 import ./planner
 
 // The moves that are still to be made.
 pub fn page_two(case: Case, fax: Correspondence) -> List<Move> {
+  claim fax.moves + result == best_route(case, fax.moves, fax.advised_route)
+
   best_route(case, fax.moves, fax.advised_route)[fax.moves.size..]
 }
 
@@ -35,10 +38,6 @@ fn best_route(case: Case, made: [Move], advised: [Move]) -> List<Move> {
   routes.push(made + fresh_start(case, branch))
   winners = routes.filter(route => replay(bureaucracy, route).is_reinstated())
   winners.min_by(route => replay(bureaucracy, route).today) else panic("a fresh start always works")
-}
-
-spec fn begins_with(route: [Move], made: [Move]) -> Bool {
-  made.size <= route.size and route[..made.size] == made
 }
 
 spec fn is_no_later(bureaucracy: Bureaucracy, route: [Move], other: [Move]) -> Bool {

@@ -6,6 +6,7 @@ import ./bureaucracy { Bureaucracy }
 import ./calendar
 import ./classifications { Classification }
 import ./departments { Department }
+import ./history { begins_with, goes_on, leads_to }
 import ./moves { Move, Reply, play }
 import ./review { Objection }
 
@@ -50,13 +51,23 @@ pub type Correspondence {
 
 // Any steps after reinstatement are ignored.
 pub fn Correspondence.new(bureaucracy: Bureaucracy, steps: [Step]) -> Correspondence {
+  // The page plays by the same rules as a case's route, and drops no move before reinstatement.
+  claim leads_to(bureaucracy, result.moves, result.branch)
+  claim begins_with(moves_in(steps), result.moves)
+  claim result.branch.is_reinstated() or result.moves == moves_in(steps)
+  claim result.branch.is_reinstated() or result.advised_route == latest_advice(steps)
+
   day = calendar.first_day
   var fax = Correspondence {
     branch: Branch {},
     sheets: [Sheet { day, letter: :smudge }, Sheet { day, letter: :deletion }],
   }
 
-  for step in steps {
+  for at, step in steps {
+    invariant leads_to(bureaucracy, fax.moves, fax.branch)
+    invariant fax.moves == moves_in(steps[..at])
+    invariant fax.advised_route == latest_advice(steps[..at])
+
     if fax.branch.is_reinstated() { break }
     match step {
       :move(move) => fax.record(bureaucracy, move)
@@ -67,15 +78,33 @@ pub fn Correspondence.new(bureaucracy: Bureaucracy, steps: [Step]) -> Correspond
   fax
 }
 
+spec fn moves_in(steps: [Step]) -> [Move] {
+  steps.flat_map(step => if step is :move(move) { [move] } else { [] })
+}
+
+spec fn latest_advice(steps: [Step]) -> [Move] {
+  last = steps.last() else return []
+  earlier = steps[..steps.size - 1]
+  if last is :page_two(lines) { moves_in(earlier) + lines } else { latest_advice(earlier) }
+}
+
 fn Correspondence.resend_page_two(edit self, lines: [Move]) {
+  claim @branch == old @branch and @moves == old @moves
+  claim @advised_route == @moves + lines
+
   @advised_route = @moves + lines
   legible = lines[..min(lines.size, legible_lines)]
   @sheets.push(Sheet { day: @branch.today, letter: :page_two(legible) })
 }
 
 fn Correspondence.record(edit self, bureaucracy: Bureaucracy, move: Move) {
+  proved require leads_to(bureaucracy, @moves, @branch)
+  claim @moves == old @moves + [move] and leads_to(bureaucracy, @moves, @branch)
+  claim @advised_route == old @advised_route
+
   before = @branch
   reply = play(edit @branch, bureaucracy, move)
+  proof goes_on(bureaucracy, @moves, before, move, @branch)
   @moves.push(move)
   @sheets.push(Sheet { day: before.today, letter: letter_for(before, move, reply) })
   for day in before.today + 1..@branch.today {

@@ -5,6 +5,7 @@ import ./bureaucracy { Bureaucracy, Desk, extra_ink_days }
 import ./certificate { Certificate }
 import ./classifications { Classification }
 import ./departments { Department }
+import ./history { follows, goes_on, leads_to }
 import ./regulations { is_in_order, leaves_nothing_out, really_fails }
 import ./review { Objection, objections }
 
@@ -21,6 +22,8 @@ pub fn play(edit branch: Branch, bureaucracy: Bureaucracy, move: Move) -> ignora
   } else {
     result == :no_reply
   }
+
+  claim follows(bureaucracy, old branch, move, branch)
 
   // No move alters or withdraws a certificate, and only an approval adds one.
   claim if result is :approved(certificate) {
@@ -79,7 +82,7 @@ pub fn play(edit branch: Branch, bureaucracy: Bureaucracy, move: Move) -> ignora
 
 // A form that's in order is approved as it was filled in. Any other is rejected for all of its
 // faults, and for nothing else.
-spec fn is_fair(desk: Desk, branch: Branch, form: Form, reply: Reply) -> Bool {
+pub spec fn is_fair(desk: Desk, branch: Branch, form: Form, reply: Reply) -> Bool {
   match reply {
     :approved(certificate) => is_in_order(desk, branch, form)
       and certificate.issuer == form.department
@@ -123,8 +126,17 @@ pub fn copy_recipient(desk: Desk, branch: Branch) -> Department? {
 
 // Where a new branch stands after these moves.
 pub fn replay(bureaucracy: Bureaucracy, moves: [Move]) -> Branch {
+  claim leads_to(bureaucracy, moves, result)
+
   var branch = Branch {}
-  for move in moves { play(edit branch, bureaucracy, move) }
+  for at, move in moves {
+    invariant leads_to(bureaucracy, moves[..at], branch)
+
+    spec before = branch
+    play(edit branch, bureaucracy, move)
+    proof goes_on(bureaucracy, moves[..at], before, move, branch)
+    prove moves[..at + 1] == moves[..at] + [move]
+  }
 
   branch
 }
