@@ -5,9 +5,10 @@ import ./bureaucracy { Bureaucracy }
 import ./calendar { weekday_of }
 import ./case { Case }
 import ./correspondence { Correspondence }
-import ./history { begins_with }
+import ./history { begins_with, gets_paid, goes_on, is_no_later, leads_to, only_ending }
 import ./moves { Move, play, replay }
 import ./planner
+import ./rerun { is_same_move, pays_again }
 
 // The moves that are still to be made.
 pub fn page_two(case: Case, fax: Correspondence) -> List<Move> {
@@ -20,30 +21,38 @@ pub fn page_two(case: Case, fax: Correspondence) -> List<Move> {
 // round in circles. A route that they're already on is only given up for one that pays sooner.
 fn best_route(case: Case, made: [Move], advised: [Move]) -> List<Move> {
   claim begins_with(result, made)
-  claim replay(case.bureaucracy, result).is_reinstated()
+  claim gets_paid(case.bureaucracy, result)
 
   // Following page two never puts off the day of payment, and nor does leaving the official route.
   claim if begins_with(advised, made) { is_no_later(case.bureaucracy, result, advised) }
   claim if begins_with(case.route, made) { is_no_later(case.bureaucracy, result, case.route) }
 
   bureaucracy = case.bureaucracy
-  branch = replay(bureaucracy, made)
-  var routes = List<List<Move>>()
-  if is_on(bureaucracy, advised, made) { routes.push(made + advised[made.size..]) }
-  if is_on(bureaucracy, case.route, made) { routes.push(made + case.route[made.size..]) }
-  if planner.find_route(bureaucracy, branch, case.route.size + 8) is some(found) {
-    routes.push(made + found)
+  var best = fresh_start(case, made)
+  found = planner.find_route(bureaucracy, replay(bureaucracy, made), case.route.size + 8)
+  if found is some(rest) { prefer(edit best, bureaucracy, made + rest) }
+  if is_on(bureaucracy, case.route, made) {
+    prefer(edit best, bureaucracy, made + case.route[made.size..])
   }
 
-  routes.push(made + fresh_start(case, branch))
-  winners = routes.filter(route => replay(bureaucracy, route).is_reinstated())
-  winners.min_by(route => replay(bureaucracy, route).today) else panic("a fresh start always works")
+  if is_on(bureaucracy, advised, made) {
+    prefer(edit best, bureaucracy, made + advised[made.size..])
+  }
+
+  best
 }
 
-spec fn is_no_later(bureaucracy: Bureaucracy, route: [Move], other: [Move]) -> Bool {
-  if replay(bureaucracy, other).is_reinstated() {
-    replay(bureaucracy, route).today <= replay(bureaucracy, other).today
-  }
+// Takes `route` if it works, and is no slower.
+fn prefer(edit best: List<Move>, bureaucracy: Bureaucracy, route: [Move]) {
+  proved require gets_paid(bureaucracy, best)
+  claim gets_paid(bureaucracy, best) and (best == route or best == old best)
+  claim is_no_later(bureaucracy, best, route) and is_no_later(bureaucracy, best, old best)
+
+  ending = replay(bureaucracy, route)
+  so_far = replay(bureaucracy, best)
+  proof only_ending(bureaucracy, route, ending)
+  proof only_ending(bureaucracy, best, so_far)
+  if ending.is_reinstated() and ending.today <= so_far.today { best = route }
 }
 
 // Other moves count if they came to the same thing, as when another certificate was enclosed.
@@ -53,26 +62,49 @@ fn is_on(bureaucracy: Bureaucracy, route: [Move], made: [Move]) -> Bool {
 
 // No mistake is permanent. An office whose papers have all faded, and whose only friend is in
 // Payroll, is as good as new, so on a Monday it can take the case's own route.
-fn fresh_start(case: Case, stuck: Branch) -> List<Move> {
-  require not stuck.is_reinstated()  // Its calendar has stopped, so it would wait for ever.
+fn fresh_start(case: Case, made: [Move]) -> List<Move> {
+  // Once it's reinstated its calendar has stopped, so it would wait for ever.
+  require not replay(case.bureaucracy, made).is_reinstated()
+  claim begins_with(result, made)
+  claim gets_paid(case.bureaucracy, result)
+  claim terminates
 
-  var moves = List<Move>(), branch = stuck
+  bureaucracy = case.bureaucracy
+  var tidying: List<Move> = made, branch = replay(bureaucracy, made)
+  spec all_faded = (branch.certificates.map(paper => paper.issued_on + paper.days).max() else 0) + 1
   while tidying_move(branch) is some(move) {
-    play(edit branch, case.bureaucracy, move)
-    moves.push(move)
+    invariant leads_to(bureaucracy, tidying, branch) and not branch.is_reinstated()
+    invariant begins_with(tidying, made)
+    invariant every paper in branch.certificates { paper.issued_on + paper.days < all_faded }
+    decreases (
+      if branch.classification == :office { 0 } else { 1 },
+      if branch.friend == :payroll { 0 } else { 1 },
+      max(0, all_faded - branch.today),
+      (1 - branch.today).floor_mod(5),
+    )
+
+    spec before = branch
+    play(edit branch, bureaucracy, move)
+    proof goes_on(bureaucracy, tidying, before, move, branch)
+    tidying.push(move)
   }
 
-  moves + case.route.map(move => renumbered(move, branch.certificates.size))
+  spec tidied = tidying
+  whole = tidying + case.route.map(move => renumbered(move, branch.certificates.size))
+  proof pays_again(case, tidied, branch, whole)
+  whole
 }
 
 fn tidying_move(branch: Branch) -> Move? {
   if branch.classification != :office { return :reclassify(:office) }
   if branch.friend is some(friend) and friend != :payroll { return :befriend(:payroll) }
-  has_papers = branch.certificates.any(it => it.is_valid_on(branch.today))
+  has_papers = branch.certificates.any(it => it.last_day() >= branch.today)
   if has_papers or weekday_of(branch.today) != :monday { :wait } else { none }
 }
 
 fn renumbered(move: Move, first_serial: Int) -> Move {
+  claim is_same_move(move, result, first_serial)
+
   :send(form) = move else return move
   :send(Form { ..form, enclosures: form.enclosures.map(serial => first_serial + serial) })
 }

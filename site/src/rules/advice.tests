@@ -52,9 +52,7 @@ test "starting afresh works from wherever a branch has wandered" {
   for number in numbers {
     case = case_for(number)
     for seed in 0..40 {
-      made = wander(case, seed)
-      route = made + fresh_start(case, replay(case.bureaucracy, made))
-      expect replay(case.bureaucracy, route).is_reinstated()
+      expect replay(case.bureaucracy, fresh_start(case, wander(case, seed))).is_reinstated()
     }
   }
 }

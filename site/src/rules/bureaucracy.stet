@@ -36,6 +36,11 @@ pub fn Bureaucracy.desk(self, department: Department) -> read Desk? {
   @desks.first_where(desk => desk.department == department)
 }
 
+// Befriending Payroll's clerk is then as good as having no friend, which a fresh start relies on.
+pub fn Bureaucracy.has_strict_payroll(self) -> Bool {
+  @desks.all(desk => desk.department != :payroll or desk.favour == :sympathy)
+}
+
 // The departments whose certificates this desk asks for.
 pub fn Desk.wants(self) -> List<Department> {
   @rules.filter_map(rule => if rule.demand is :approval(issuer) { some(issuer) } else { none })

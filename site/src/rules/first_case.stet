@@ -61,3 +61,9 @@ pub const first_case = Case.checked(Bureaucracy { desks }, route) else panic("th
 expect first_case.par() == 7
 expect Case.checked(Bureaucracy { desks }, route[..6]) is none
 expect Case.checked(Bureaucracy { desks }, route[1..]) is none
+
+test "a case is refused if Payroll's clerk does favours, since a fresh start befriends her" {
+  var lenient = desks
+  lenient[4].favour = :extra_ink
+  expect Case.checked(Bureaucracy { desks: lenient }, route) is none
+}

@@ -21,6 +21,23 @@ spec fn is_new(branch: Branch) -> Bool {
     and branch.certificates.is_empty()
 }
 
+pub spec fn gets_paid(bureaucracy: Bureaucracy, moves: [Move]) -> Bool {
+  every ending: Branch {
+    if leads_to(bureaucracy, moves, ending) { ending.is_reinstated() }
+  }
+}
+
+// If `other` gets the branch paid, `route` ends on that day or an earlier one.
+pub spec fn is_no_later(bureaucracy: Bureaucracy, route: [Move], other: [Move]) -> Bool {
+  every paid: Branch {
+    if leads_to(bureaucracy, other, paid) and paid.is_reinstated() {
+      any ending: Branch {
+        leads_to(bureaucracy, route, ending) and ending.today <= paid.today
+      }
+    }
+  }
+}
+
 pub spec fn begins_with(route: [Move], made: [Move]) -> Bool {
   made.size <= route.size and route[..made.size] == made
 }
@@ -35,7 +52,12 @@ pub spec fn follows(bureaucracy: Bureaucracy, before: Branch, move: Move, after:
 }
 
 // A form that's in order adds its certificate, and nothing else changes what's held.
-spec fn is_filed(bureaucracy: Bureaucracy, before: Branch, move: Move, held: [Certificate]) -> Bool {
+spec fn is_filed(
+  bureaucracy: Bureaucracy,
+  before: Branch,
+  move: Move,
+  held: [Certificate],
+) -> Bool {
   is_unchanged = held == before.certificates
   :send(form) = move else return is_unchanged
   desk = bureaucracy.desk(form.department) else return is_unchanged
@@ -65,4 +87,46 @@ pub proof fn goes_on(
   claim leads_to(bureaucracy, moves + [move], after)
 
   prove (moves + [move])[..moves.size] == moves
+}
+
+proof fn has_one_outcome(
+  bureaucracy: Bureaucracy,
+  before: Branch,
+  move: Move,
+  one: Branch,
+  other: Branch,
+) {
+  require follows(bureaucracy, before, move, one), follows(bureaucracy, before, move, other)
+  claim one == other
+}
+
+pub proof fn has_one_ending(bureaucracy: Bureaucracy, moves: [Move], one: Branch, other: Branch) {
+  require leads_to(bureaucracy, moves, one), leads_to(bureaucracy, moves, other)
+  claim one == other
+
+  if moves.last() is some(last) {
+    earlier = moves[..moves.size - 1]
+    prove every a: Branch {
+      every b: Branch {
+        if leads_to(bureaucracy, earlier, a)
+            and leads_to(bureaucracy, earlier, b)
+            and follows(bureaucracy, a, last, one)
+            and follows(bureaucracy, b, last, other) {
+          one == other
+        }
+      }
+    } by {
+      has_one_ending(bureaucracy, earlier, a, b)
+      has_one_outcome(bureaucracy, a, last, one, other)
+    }
+  }
+}
+
+pub proof fn only_ending(bureaucracy: Bureaucracy, moves: [Move], ending: Branch) {
+  require leads_to(bureaucracy, moves, ending)
+  claim every other: Branch {
+    if leads_to(bureaucracy, moves, other) { other == ending }
+  } by {
+    has_one_ending(bureaucracy, moves, ending, other)
+  }
 }
