@@ -1,6 +1,30 @@
-// Steps and questions that the page tests share.
+// Steps and questions that the tests share.
+import json
+import random { Rng }
 import test_tabs { BrowserTab, css, wait }
+import ./rules/branch { Branch, Form }
+import ./rules/bureaucracy { Bureaucracy }
+import ./rules/correspondence { Step }
 import ./rules/departments { Department }
+import ./rules/generator { CaseNumber }
+import ./rules/moves { Move }
+import ./rules/options { Options }
+
+// Hands the page a game in which these moves have been made.
+pub fn load(tab: BrowserTab, number: CaseNumber, moves: [Move]) {
+  steps = json.encode(moves.map(move => Step.move(move)))
+  tab.store(:local, "kindly-resend-page-two", "\{\"case_number\": {number}, \"steps\": {steps}}")
+}
+
+// A move at random that isn't rejected and doesn't win.
+pub fn aimless_move(edit rng: Rng, bureaucracy: Bureaucracy, branch: Branch) -> Move {
+  moves = Options(bureaucracy)
+    .moves(bureaucracy, branch)
+    .filter(move => move is not :send(Form { department: :payroll, .. }))
+  forms = moves.filter(move => move is :send(_))
+  choices = if not forms.is_empty() and rng.chance(0.7) { forms } else { moves }
+  choices[rng.below(choices.size)]
+}
 
 // Presses a button that uses the fax machine, and lets the reply print.
 pub fn press(tab: BrowserTab, label: Str) {

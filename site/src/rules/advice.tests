@@ -1,18 +1,13 @@
 import random
+import ../helpers { aimless_move }
 import ./correspondence { Step }
 import ./generator { CaseNumber, case_for }
-import ./options { Options }
 
 // Legal moves at random leave awkward certificates and carbon copies all over the building.
 fn wander(case: Case, seed: Int) -> List<Move> {
   var rng = random.new(seed), branch = Branch {}, made = List<Move>()
   for _ in 0..rng.between(1, 25) {
-    moves = Options(case.bureaucracy)
-      .moves(case.bureaucracy, branch)
-      .filter(move => move is not :send(Form { department: :payroll, .. }))
-    forms = moves.filter(move => move is :send(_))
-    choices = if not forms.is_empty() and rng.chance(0.7) { forms } else { moves }
-    move = choices[rng.below(choices.size)]
+    move = aimless_move(edit rng, case.bureaucracy, branch)
     play(edit branch, case.bureaucracy, move)
     made.push(move)
   }

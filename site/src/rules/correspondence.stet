@@ -7,7 +7,8 @@ import ./calendar
 import ./classifications { Classification }
 import ./departments { Department }
 import ./history { begins_with, goes_on, leads_to }
-import ./moves { Move, Reply, play }
+import ./moves { Move, Reply, is_fair, play }
+import ./regulations { is_in_order }
 import ./review { Objection }
 
 // Asking for page two takes no time. All of its lines are saved, even the smudged ones, so that the
@@ -57,6 +58,9 @@ pub fn Correspondence.new(bureaucracy: Bureaucracy, steps: [Step]) -> Correspond
   claim result.branch.is_reinstated() or result.moves == moves_in(steps)
   claim result.branch.is_reinstated() or result.advised_route == latest_advice(steps)
 
+  // A rejection stays on the fax as it was made, whatever has happened since.
+  claim every sheet in result.sheets { was_fair(bureaucracy, result.moves, sheet) }
+
   day = calendar.first_day
   var fax = Correspondence {
     branch: Branch {},
@@ -67,6 +71,7 @@ pub fn Correspondence.new(bureaucracy: Bureaucracy, steps: [Step]) -> Correspond
     invariant leads_to(bureaucracy, fax.moves, fax.branch)
     invariant fax.moves == moves_in(steps[..at])
     invariant fax.advised_route == latest_advice(steps[..at])
+    invariant every sheet in fax.sheets { was_fair(bureaucracy, fax.moves, sheet) }
 
     if fax.branch.is_reinstated() { break }
     match step {
@@ -88,6 +93,19 @@ spec fn latest_advice(steps: [Step]) -> [Move] {
   if last is :page_two(lines) { moves_in(earlier) + lines } else { latest_advice(earlier) }
 }
 
+// If the sheet is a rejection, it was a fair reply to a form that was sent on the sheet's day.
+spec fn was_fair(bureaucracy: Bureaucracy, moves: [Move], sheet: Sheet) -> Bool {
+  :rejection(form, reasons) = sheet.letter else return true
+  desk = bureaucracy.desk(form.department) else return false
+  any sent in 0..moves.size {
+    moves[sent] == :send(form) and any then: Branch {
+      leads_to(bureaucracy, moves[..sent], then)
+        and then.today == sheet.day
+        and is_fair(desk, then, form, :rejected(reasons))
+    }
+  }
+}
+
 fn Correspondence.resend_page_two(edit self, lines: [Move]) {
   claim @branch == old @branch and @moves == old @moves
   claim @advised_route == @moves + lines
@@ -102,6 +120,14 @@ fn Correspondence.record(edit self, bureaucracy: Bureaucracy, move: Move) {
   claim @moves == old @moves + [move] and leads_to(bureaucracy, @moves, @branch)
   claim @advised_route == old @advised_route
 
+  // Earlier sheets are left alone. The next is dated the day of the move, and any others are lost
+  // days.
+  spec printed = old @sheets.size
+  claim @sheets.size > printed and @sheets[..printed] == old @sheets
+  claim @sheets[printed].day == old @branch.today
+  claim reports(bureaucracy, old @branch, move, @sheets[printed].letter)
+  claim every i in printed + 1..@sheets.size { @sheets[i].letter is :lost_day(_) }
+
   before = @branch
   reply = play(edit @branch, bureaucracy, move)
   proof goes_on(bureaucracy, @moves, before, move, @branch)
@@ -109,6 +135,21 @@ fn Correspondence.record(edit self, bureaucracy: Bureaucracy, move: Move) {
   @sheets.push(Sheet { day: before.today, letter: letter_for(before, move, reply) })
   for day in before.today + 1..@branch.today {
     @sheets.push(Sheet { day, letter: :lost_day(@branch.classification) })
+  }
+}
+
+spec fn reports(bureaucracy: Bureaucracy, before: Branch, move: Move, letter: Letter) -> Bool {
+  match move {
+    :send(form) => {
+      desk = bureaucracy.desk(form.department) else return letter == :silence
+      if is_in_order(desk, before, form) { return letter == :certificate(before.certificates.size) }
+      letter is :rejection(shown, reasons)
+        and shown == form
+        and is_fair(desk, before, form, :rejected(reasons))
+    }
+    :befriend(chosen) => letter is :friendship(friend, _) and friend == chosen
+    :reclassify(chosen) => letter == :reclassification(chosen)
+    :wait => letter == :silence
   }
 }
 

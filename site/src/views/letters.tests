@@ -1,5 +1,12 @@
-import test_tabs { css, open_tab }
-import ../helpers { get_as_far_as_census, ink_on_fax, press }
+import random
+import test_tabs { BrowserTab, css, open_tab }
+import ../helpers {
+  aimless_move, become, date, get_as_far_as_census, ink_on_fax, load, press, send,
+}
+import ../rules/bureaucracy { Bureaucracy }
+import ../rules/generator { CaseNumber, case_for }
+import ../rules/moves { replay }
+import ../rules/paperwork { Paperwork }
 
 with test_tabs
 
@@ -17,4 +24,57 @@ test "a certificate goes on stating its terms while its ink fades" {
   ]
   press(tab, "Wait a day")
   expect ink_on_fax(tab, :census) < 0.2
+}
+
+test "an old rejection is worded as of its own day, as a certificate fades and is replaced" {
+  set_time_limit(120s)
+  missing = "No valid Grant of Position from Maps was enclosed."
+  tab = open_tab("/")
+  send(tab, "Census", ["None living"])
+  become(tab, "a ship")
+  send(tab, "Maps")
+  send(tab, "Census", ["Enclose nothing from Maps"])
+  for _ in 0..3 { press(tab, "Wait a day") }
+
+  expect date(tab) == "Day 10, Friday"
+  send(tab, "Census")
+  newest_first: List<Text> = ["{missing} Yours was valid only through day 9.", missing, missing]
+  expect tab.texts(css(".objections li")) == newest_first
+  send(tab, "Maps")
+  expect tab.texts(css(".newest h3")) == ["Grant of Position"]
+  expect tab.texts(css(".objections li")) == newest_first
+}
+
+// Any move but the winning one. About half are forms that nobody has checked.
+fn careless_move(edit rng: random.Rng, bureaucracy: Bureaucracy, made: [Move]) -> Move {
+  branch = replay(bureaucracy, made)
+  if rng.chance(0.5) { return aimless_move(edit rng, bureaucracy, branch) }
+  desk = bureaucracy.desks[rng.below(bureaucracy.desks.size)]
+  var form = Paperwork().form(branch, desk)
+  form.answers = desk.questions.map(topic => topic.answers()[rng.below(3)])
+  if desk.department == :payroll or rng.chance(0.3) { form.enclosures.clear() }
+  :send(form)
+}
+
+// Every printed line, oldest first. The days left are pencilled beside a certificate, and do
+// change.
+fn printed_lines(tab: BrowserTab) -> List<Text> {
+  tab.texts(css(".sheet :is(h3, li, p:not(.remaining))")).reversed()
+}
+
+test "nothing that's been printed is reworded later" {
+  set_time_limit(120s)
+  number: CaseNumber = each(1, 4007, 6333)
+  bureaucracy = case_for(number).bureaucracy
+  tab = open_tab("/")
+  var rng = random.new(number), made = List<Move>(), earlier = List<Text>()
+  for _ in 0..30 {
+    made.push(careless_move(edit rng, bureaucracy, made))
+    load(tab, number, made)
+    lines = printed_lines(tab)
+    expect lines.size > earlier.size and lines[..earlier.size] == earlier
+    earlier = lines
+  }
+
+  expect earlier.has("Rejected") and tab.is_visible("Faded, and useless")
 }

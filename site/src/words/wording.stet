@@ -4,6 +4,7 @@ import ../rules/branch { Form }
 import ../rules/bureaucracy { Demand, Desk, extra_ink_days }
 import ../rules/certificate { Certificate }
 import ../rules/classifications { Classification }
+import ../rules/departments { Department }
 import ../rules/moves { Move }
 import ../rules/review { Objection, Statement }
 
@@ -19,8 +20,9 @@ pub fn objection(objection: Objection, certificates: [Certificate], day: Int) ->
     :unanswered(topic) => "The box marked {topic.label} was left blank."
     :unmet(:answer(answer)) => "{answer.topic.label} must be declared as “{answer.label}”."
     :unmet(:approval(issuer)) => {
-      earlier = certificates.filter(it => it.issuer == issuer and it.issued_on < day)
-      "No valid {issuer.certificate} from {issuer.label} was enclosed.{expiry(earlier, day)}"
+      last_day = ran_out(certificates, issuer, day)
+      expiry = last_day.map(it => " Yours was valid only through day {it}.") else ""
+      "No valid {issuer.certificate} from {issuer.label} was enclosed.{expiry}"
     }
     :broken_oath(oath) =>
       "Your classification obliges you to declare {oath.topic.label} as “{oath.label}”."
@@ -29,9 +31,19 @@ pub fn objection(objection: Objection, certificates: [Certificate], day: Int) ->
   }
 }
 
-fn expiry(certificates: [Certificate], day: Int) -> Text {
-  last_day = certificates.map(it => it.last_day()).max() else return ""
-  if last_day < day { " Yours was valid only through day {last_day}." } else { "" }
+// The last day of the certificates that the branch had from `issuer` by `day`, if all had faded.
+fn ran_out(certificates: [Certificate], issuer: Department, day: Int) -> Int? {
+  spec ends = certificates
+    .filter(it => it.issuer == issuer and it.issued_on < day)
+    .map(it => it.issued_on + it.days)
+  claim (result is not none) == (not ends.is_empty() and every end in ends { end < day })
+  claim if result is some(last) {
+    ends.has(last) and every end in ends { end <= last }
+  }
+
+  earlier = certificates.filter(it => it.issuer == issuer and it.issued_on < day)
+  last_day = try earlier.map(it => it.last_day()).max()
+  if last_day < day { last_day } else { none }
 }
 
 fn quote(statement: Statement, certificates: [Certificate]) -> Text {
