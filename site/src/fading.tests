@@ -6,7 +6,6 @@ import ./rules/certificate { Certificate }
 import ./rules/correspondence { Correspondence, Step }
 import ./rules/generator { CaseNumber, case_for }
 import ./rules/moves { Move, replay }
-import ./views/ink
 
 // Starting late moves the win to another day of the week.
 type Delay = Int where 0 <= it <= 4
@@ -28,14 +27,24 @@ fn label(days: Int, if_faded: Str) -> Text {
   }
 }
 
+// Ink goes evenly from full toward half, and then all but vanishes. This is worked out here, and
+// not by ink.stet, so that a slip there shows.
 fn is_inked_as(shown: F64, certificate: Certificate, today: Int) -> Bool {
-  (shown - ink.strength(certificate, today)).abs() < 0.00001
+  days_used = certificate.days - days_to_come(certificate, today)
+  due = if days_used == certificate.days {
+    0.13
+  } else {
+    1.0 - F64(days_used) / F64(2 * certificate.days)
+  }
+
+  (shown - due).abs() < 0.00001
 }
 
 fn check_certificates(tab: BrowserTab, certificates: [Certificate]) {
   today = day_shown(tab)
   expect days_on_fax(tab)
     == certificates.map(it => label(days_to_come(it, today), "Faded, and useless"))
+  expect tab.count(css(".remaining.gone")) == certificates.count(it => days_to_come(it, today) == 0)
   for issuer in Set.of(certificates.map(it => it.issuer)) {
     held = certificates.filter(it => it.issuer == issuer)
     most_days = held.map(it => days_to_come(it, today)).max() else panic("one is held")
