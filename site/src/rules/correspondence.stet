@@ -181,15 +181,29 @@ pub fn Correspondence.page_two_count(self) -> Int { @sheets.count(it => it.lette
 // A form doesn't say what its department insists on. That comes out in a rejection, or from a
 // friend.
 pub fn Correspondence.notes(self, bureaucracy: Bureaucracy) -> List<Note> {
-  var notes = List<Note>()
-  for desk in bureaucracy.desks {
-    for answer in desk.insists_on() {
-      note = Note { department: desk.department, answer }
-      if @sheets.any(sheet => reveals(sheet.letter, note)) { notes.push(note) }
-    }
+  claim every note: Note {
+    result.has(note) == (is_insisted_on(bureaucracy, note) and any sheet in @sheets { gives_away(sheet.letter, note) })
   }
 
-  notes
+  secrets(bureaucracy).filter(note => @sheets.any(sheet => reveals(sheet.letter, note)))
+}
+
+fn secrets(bureaucracy: Bureaucracy) -> List<Note> {
+  claim every note: Note { result.has(note) == is_insisted_on(bureaucracy, note) }
+
+  bureaucracy.desks.flat_map(desk => desk.insists_on().map(answer => Note { department: desk.department, answer }))
+}
+
+spec fn is_insisted_on(bureaucracy: Bureaucracy, note: Note) -> Bool {
+  any desk in bureaucracy.desks {
+    desk.department == note.department and any rule in desk.rules { rule.demand == :answer(note.answer) }
+  }
+}
+
+spec fn gives_away(letter: Letter, note: Note) -> Bool {
+  (letter is :friendship(friend, _) and friend == note.department)
+    or (letter is :rejection(form, reasons) and form.department == note.department
+      and any reason in reasons { reason == :unmet(:answer(note.answer)) })
 }
 
 fn reveals(letter: Letter, note: Note) -> Bool {

@@ -1,5 +1,6 @@
-import test_tabs { css, open_tab }
+import test_tabs { BrowserTab, css, open_tab }
 import ../helpers { date, objections, send }
+import ../rules/answers { Topic }
 
 with test_tabs
 
@@ -43,4 +44,25 @@ test "a half-filled form is still there after a look at another" {
   expect tab.is_checked("Three") and not tab.is_checked("Migratory")
   tab.click("Payroll")
   expect tab.is_checked("Migratory") and not tab.is_checked("Three")
+}
+
+// How often each answer is named on the whole screen.
+fn mentions(tab: BrowserTab, topic: Topic) -> List<Int> {
+  screen = tab.texts(css("body")).join("")
+  topic.answers().map(answer => screen.split_text(answer.label).list().size - 1)
+}
+
+test "until it's revealed, an insisted answer is named no more than the others" {
+  tab = open_tab("/")
+  tab.click("Census")
+  expect mentions(tab, :staff) == [1, 1, 1] and tab.is_checked("Three")
+  tab.click("Registry")
+  expect mentions(tab, :founded) == [1, 1, 1] and tab.is_checked("1987")
+  tab.click("Reclassification")
+  expect tab.is_visible("Census waives its rule about Staff.")
+  expect mentions(tab, :staff) == [0, 0, 0]
+
+  // The rejection says what was declared and what's wanted, and the form gets a note.
+  send(tab, "Census", ["Migratory"])
+  expect mentions(tab, :staff) == [1, 3, 2]
 }

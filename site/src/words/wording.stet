@@ -72,6 +72,14 @@ pub fn loophole(desk: Desk, demand: Demand) -> Text {
   "{desk.department.label} waives {excuse(demand)}."
 }
 
+// A loophole or a favour reads the same whichever answer on its topic is the secret one.
+pub proof fn keeps_the_secret(desk: Desk, secret: Answer, other: Answer) {
+  require secret.topic == other.topic
+  claim loophole(desk, :answer(secret)) == loophole(desk, :answer(other))
+  claim favour(Desk { ..desk, favour: :overlooks(:answer(secret)) })
+    == favour(Desk { ..desk, favour: :overlooks(:answer(other)) })
+}
+
 // This follows "For a friend, Mr Voss would".
 pub fn favour(desk: Desk) -> Text {
   match desk.favour {
