@@ -28,7 +28,11 @@ pub Answer is Json
 
 pub fn Topic.answers(self) -> List<Answer> { Answer.all.filter(answer => answer.topic == self) }
 
-pub fn Topic.truth(self) -> Answer { @answers()[0] }
+pub fn Topic.truth(self) -> Answer {
+  claim result.topic == self
+
+  @answers()[0]
+}
 
 pub fn Answer.contradicts(self, other: Answer) -> Bool { @topic == other.topic and self != other }
 

@@ -6,6 +6,7 @@ import ./calendar
 import ./certificate { Certificate }
 import ./classifications { Classification }
 import ./departments { Department }
+import ./regulations { is_usable }
 
 // A certificate's serial number is its place in `certificates`. The clerks loathe each other, so
 // there's only ever one friend.
@@ -37,6 +38,8 @@ pub fn Branch.is_excused(self, desk: Desk, rule: Rule) -> Bool {
 
 // The serial numbers of the valid certificates from one department, oldest first.
 pub fn Branch.valid_from(self, issuer: Department) -> List<Int> {
+  claim every serial: Int { result.has(serial) == is_usable(self, issuer, serial) }
+
   var serials = List<Int>()
   for serial, certificate in @certificates {
     if certificate.issuer == issuer and certificate.is_valid_on(@today) { serials.push(serial) }

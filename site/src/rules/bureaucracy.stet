@@ -47,7 +47,9 @@ pub fn Desk.wants(self) -> List<Department> {
 }
 
 pub fn Desk.insists_on(self) -> List<Answer> {
-  claim every answer: Answer { result.has(answer) == any rule in @rules { rule.demand == :answer(answer) } }
+  claim every answer: Answer {
+    result.has(answer) == any rule in @rules { rule.demand == :answer(answer) }
+  }
 
   @rules.filter_map(rule => if rule.demand is :answer(answer) { some(answer) } else { none })
 }

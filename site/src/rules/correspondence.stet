@@ -169,6 +169,8 @@ fn letter_for(before: Branch, move: Move, reply: Reply) -> Letter {
 
 // The day that the branch was reinstated, if it has been.
 pub fn Correspondence.pay_day(self) -> Int? {
+  claim result == if @branch.is_reinstated() { some(@branch.today) } else { none }
+
   @branch.certificates.first_where(it => it.issuer == :payroll)?.issued_on
 }
 
@@ -182,7 +184,9 @@ pub fn Correspondence.page_two_count(self) -> Int { @sheets.count(it => it.lette
 // friend.
 pub fn Correspondence.notes(self, bureaucracy: Bureaucracy) -> List<Note> {
   claim every note: Note {
-    result.has(note) == (is_insisted_on(bureaucracy, note) and any sheet in @sheets { gives_away(sheet.letter, note) })
+    result.has(note)
+      == (is_insisted_on(bureaucracy, note)
+        and any sheet in @sheets { gives_away(sheet.letter, note) })
   }
 
   secrets(bureaucracy).filter(note => @sheets.any(sheet => reveals(sheet.letter, note)))
@@ -191,18 +195,21 @@ pub fn Correspondence.notes(self, bureaucracy: Bureaucracy) -> List<Note> {
 fn secrets(bureaucracy: Bureaucracy) -> List<Note> {
   claim every note: Note { result.has(note) == is_insisted_on(bureaucracy, note) }
 
-  bureaucracy.desks.flat_map(desk => desk.insists_on().map(answer => Note { department: desk.department, answer }))
+  bureaucracy.desks.flat_map(desk => desk.insists_on()
+    .map(answer => Note { department: desk.department, answer }))
 }
 
 spec fn is_insisted_on(bureaucracy: Bureaucracy, note: Note) -> Bool {
   any desk in bureaucracy.desks {
-    desk.department == note.department and any rule in desk.rules { rule.demand == :answer(note.answer) }
+    desk.department == note.department
+      and any rule in desk.rules { rule.demand == :answer(note.answer) }
   }
 }
 
 spec fn gives_away(letter: Letter, note: Note) -> Bool {
   (letter is :friendship(friend, _) and friend == note.department)
-    or (letter is :rejection(form, reasons) and form.department == note.department
+    or (letter is :rejection(form, reasons)
+      and form.department == note.department
       and any reason in reasons { reason == :unmet(:answer(note.answer)) })
 }
 

@@ -3,20 +3,33 @@ import ./answers { Answer, Topic }
 import ./branch { Branch, Form }
 import ./bureaucracy { Desk }
 import ./departments { Department }
+import ./regulations { is_usable }
 
 // Only what the player has chosen is kept. An enclosure of none means "send nothing".
 pub type Paperwork {
   answers: Map<(Department, Topic), Answer> = Map(),
   enclosures: Map<(Department, Department), Int?> = Map(),
 }
+  claim every key, answer in @answers { answer.topic == key.1 }
 
 pub fn Paperwork.new() -> Paperwork { Paperwork {} }
 
 pub fn Paperwork.declare(edit self, reader: Department, answer: Answer) {
+  // The answer goes in its own box on that department's form, and in no other.
+  claim every box: (Department, Topic) {
+    @answers.get(box)
+      == if box == (reader, answer.topic) { some(answer) } else { (old @answers).get(box) }
+  }
+
   @answers[(reader, answer.topic)] = answer
 }
 
 pub fn Paperwork.enclose(edit self, reader: Department, issuer: Department, serial: Int?) {
+  claim every box: (Department, Department) {
+    @enclosures.get(box)
+      == if box == (reader, issuer) { some(serial) } else { (old @enclosures).get(box) }
+  }
+
   @enclosures[(reader, issuer)] = serial
 }
 
@@ -27,6 +40,9 @@ pub fn Paperwork.clear_enclosures(edit self, reader: Department) {
 
 // A box that hasn't been touched holds the branch's oath, or else the truth.
 pub fn Paperwork.answer(self, branch: Branch, reader: Department, topic: Topic) -> Answer {
+  claim result.topic == topic
+  claim if @answers.get((reader, topic)) is some(chosen) { result == chosen }
+
   if @answers.get((reader, topic)) is some(chosen) { return chosen }
   if branch.classification.oath is some(oath) and oath.topic == topic {
     oath
@@ -37,6 +53,15 @@ pub fn Paperwork.answer(self, branch: Branch, reader: Department, topic: Topic) 
 
 // Unless the player has chosen otherwise, this is the newest valid certificate, if it's needed.
 pub fn Paperwork.enclosure(self, branch: Branch, desk: Desk, issuer: Department) -> Int? {
+  claim if result is some(serial) { is_usable(branch, issuer, serial) }
+
+  // The player's choice stands for as long as it can be used.
+  spec choice_made = @enclosures.get((desk.department, issuer))
+  claim if choice_made is some(none) { result is none }
+  claim if choice_made is some(some(chosen)) and is_usable(branch, issuer, chosen) {
+    result == chosen
+  }
+
   valid = branch.valid_from(issuer)
   if @enclosures.get((desk.department, issuer)) is some(choice) {
     serial = try choice
@@ -47,6 +72,18 @@ pub fn Paperwork.enclosure(self, branch: Branch, desk: Desk, issuer: Department)
 }
 
 pub fn Paperwork.form(self, branch: Branch, desk: Desk) -> Form {
+  // What's faxed is what the boxes show, so no rejection is for something that the player didn't
+  // send.
+  claim result.department == desk.department and result.answers.size == desk.questions.size
+  claim every i in 0..desk.questions.size {
+    result.answers[i] == @answer(branch, desk.department, desk.questions[i])
+  }
+
+  claim every serial: Int {
+    result.enclosures.has(serial)
+      == any issuer in desk.wants() { @enclosure(branch, desk, issuer) == serial }
+  }
+
   Form {
     department: desk.department,
     answers: desk.questions.map(topic => @answer(branch, desk.department, topic)),

@@ -3,6 +3,7 @@
 import ./answers { Answer }
 import ./branch { Branch, Form }
 import ./bureaucracy { Demand, Desk, Rule }
+import ./departments { Department }
 import ./review { Objection, Statement }
 
 // The certificate exists, and today is one of its stated days.
@@ -11,6 +12,10 @@ spec fn is_legible(branch: Branch, serial: Int) -> Bool {
     and 1
       <= branch.today - branch.certificates[serial].issued_on
       <= branch.certificates[serial].days
+}
+
+pub spec fn is_usable(branch: Branch, issuer: Department, serial: Int) -> Bool {
+  is_legible(branch, serial) and branch.certificates[serial].issuer == issuer
 }
 
 spec fn shows(branch: Branch, serial: Int, answer: Answer) -> Bool {
