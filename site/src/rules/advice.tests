@@ -2,6 +2,7 @@ import random
 import ../helpers { aimless_move }
 import ./correspondence { Step }
 import ./generator { CaseNumber, case_for }
+import ./paperwork { Paperwork }
 
 // Legal moves at random leave awkward certificates and carbon copies all over the building.
 fn wander(case: Case, seed: Int) -> List<Move> {
@@ -16,6 +17,29 @@ fn wander(case: Case, seed: Int) -> List<Move> {
 }
 
 fn steps_of(moves: [Move]) -> List<Step> { moves.map(move => Step.move(move)) }
+
+// Whether the page has controls for this move just now, as it hasn't for befriending a friend.
+fn is_offered(bureaucracy: Bureaucracy, branch: Branch, move: Move) -> Bool {
+  match move {
+    :send(form) => {
+      desk = bureaucracy.desk(form.department) else return false
+      var paperwork = Paperwork()
+      for answer in form.answers { paperwork.declare(desk.department, answer) }
+
+      for serial in form.enclosures {
+        paperwork.enclose(desk.department, branch.certificates[serial].issuer, serial)
+      }
+
+      filled_in = paperwork.form(branch, desk)
+      filled_in.answers == form.answers
+        and filled_in.enclosures.sorted() == form.enclosures.sorted()
+    }
+    :befriend(friend) => friend != branch.friend and bureaucracy.desk(friend) is not none
+    :reclassify(it) =>
+      it != branch.classification and (it == :office or bureaucracy.offers().has(it))
+    :wait => true
+  }
+}
 
 // After `made`, asks for page two and follows `stride` lines from the fax, again and again. Returns
 // the day on which that gets the branch paid, which no page two may have put off.
@@ -36,7 +60,12 @@ fn follow(case: Case, made: [Move], stride: Int) -> Int {
     promised = ending.today
 
     some(:page_two(lines)) = asked.sheets.last()?.letter else panic("no page two")
-    steps.append(steps_of(lines[..min(lines.size, stride)]))
+    var branch = asked.branch
+    for move in lines[..min(lines.size, stride)] {
+      expect is_offered(case.bureaucracy, branch, move)
+      play(edit branch, case.bureaucracy, move)
+      steps.push(:move(move))
+    }
   }
 }
 
@@ -58,6 +87,18 @@ test "someone who asks again after every move still gets paid" {
   for seed in 0..3 { _ = follow(case, wander(case, seed), 1) }
 }
 
+type Stride = Int where 1 <= it <= 3
+
+test "page two can be followed to the end in any case, from anywhere" (
+  number: CaseNumber,
+  seed: u16,
+  stride: Stride,
+) {
+  set_time_limit(120s)
+  case = case_for(number)
+  _ = follow(case, wander(case, seed), stride)
+}
+
 // slow/every_case.sh runs this on every number.
 fn check_advice(number: CaseNumber, stride: Int) {
   case = case_for(number)
@@ -74,6 +115,16 @@ test "someone who set out on the official procedure unaided is kept on it" {
   set_time_limit(120s)
   case = case_for(8435)
   expect follow(case, case.route[..each(1, 2, 3)], 3) <= case.par()
+}
+
+test "a rejection in place of a day's wait doesn't lose the route that was advised" {
+  set_time_limit(120s)
+  case = case_for(8435)
+  wasted = Move.send(Form { department: :payroll })
+  advised = List.filled(5, Move.wait) + case.route
+  made = List.filled(5, wasted) + case.route[..1]
+  expect best_route(case, made, advised) == made + case.route[1..]
+  expect best_route(case, made, []).size > advised.size
 }
 
 test "a save that has only the legible lines of page two still gets a whole route" {

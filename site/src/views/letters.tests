@@ -42,6 +42,8 @@ test "an old rejection is worded as of its own day, as a certificate fades and i
   expect tab.texts(css(".objections li")) == newest_first
   send(tab, "Maps")
   expect tab.texts(css(".newest h3")) == ["Grant of Position"]
+  expect tab.texts(css("article:has(.objections) .banner span:first-child"))
+    == ["Day 10", "Day 5", "Day 1"]
   expect tab.texts(css(".objections li")) == newest_first
 }
 
