@@ -23,7 +23,7 @@ fn best_route(case: Case, made: [Move], advised: [Move]) -> List<Move> {
   claim begins_with(result, made)
   claim gets_paid(case.bureaucracy, result)
 
-  // Following page two never puts off the day of payment, and nor does leaving the official route.
+  // Nobody who has kept to page two, or to the official route, has their pay put off by asking.
   claim if begins_with(advised, made) { is_no_later(case.bureaucracy, result, advised) }
   claim if begins_with(case.route, made) { is_no_later(case.bureaucracy, result, case.route) }
 

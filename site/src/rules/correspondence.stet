@@ -6,7 +6,7 @@ import ./bureaucracy { Bureaucracy }
 import ./calendar
 import ./classifications { Classification }
 import ./departments { Department }
-import ./history { begins_with, goes_on, leads_to }
+import ./history { begins_with, leads_to }
 import ./moves { Move, Reply, is_fair, play }
 import ./regulations { is_in_order }
 import ./review { Objection }
@@ -68,10 +68,10 @@ pub fn Correspondence.new(bureaucracy: Bureaucracy, steps: [Step]) -> Correspond
   }
 
   for at, step in steps {
+    // Each step keeps the branch where the moves so far lead, which `record` relies on.
     invariant leads_to(bureaucracy, fax.moves, fax.branch)
     invariant fax.moves == moves_in(steps[..at])
     invariant fax.advised_route == latest_advice(steps[..at])
-    invariant every sheet in fax.sheets { was_fair(bureaucracy, fax.moves, sheet) }
 
     if fax.branch.is_reinstated() { break }
     match step {
@@ -130,7 +130,6 @@ fn Correspondence.record(edit self, bureaucracy: Bureaucracy, move: Move) {
 
   before = @branch
   reply = play(edit @branch, bureaucracy, move)
-  proof goes_on(bureaucracy, @moves, before, move, @branch)
   @moves.push(move)
   @sheets.push(Sheet { day: before.today, letter: letter_for(before, move, reply) })
   for day in before.today + 1..@branch.today {

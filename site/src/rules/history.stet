@@ -85,21 +85,9 @@ pub proof fn goes_on(
 ) {
   require leads_to(bureaucracy, moves, before), follows(bureaucracy, before, move, after)
   claim leads_to(bureaucracy, moves + [move], after)
-
-  prove (moves + [move])[..moves.size] == moves
 }
 
-proof fn has_one_outcome(
-  bureaucracy: Bureaucracy,
-  before: Branch,
-  move: Move,
-  one: Branch,
-  other: Branch,
-) {
-  require follows(bureaucracy, before, move, one), follows(bureaucracy, before, move, other)
-  claim one == other
-}
-
+// Nothing in a game is left to chance.
 pub proof fn has_one_ending(bureaucracy: Bureaucracy, moves: [Move], one: Branch, other: Branch) {
   require leads_to(bureaucracy, moves, one), leads_to(bureaucracy, moves, other)
   claim one == other
@@ -117,7 +105,6 @@ pub proof fn has_one_ending(bureaucracy: Bureaucracy, moves: [Move], one: Branch
       }
     } by {
       has_one_ending(bureaucracy, earlier, a, b)
-      has_one_outcome(bureaucracy, a, last, one, other)
     }
   }
 }

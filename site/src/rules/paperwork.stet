@@ -72,8 +72,7 @@ pub fn Paperwork.enclosure(self, branch: Branch, desk: Desk, issuer: Department)
 }
 
 pub fn Paperwork.form(self, branch: Branch, desk: Desk) -> Form {
-  // What's faxed is what the boxes show, so no rejection is for something that the player didn't
-  // send.
+  // What's faxed is what the boxes show, so a rejection is about what the player chose.
   claim result.department == desk.department and result.answers.size == desk.questions.size
   claim every i in 0..desk.questions.size {
     result.answers[i] == @answer(branch, desk.department, desk.questions[i])

@@ -44,48 +44,47 @@ pub spec fn is_same_move(first: Move, again: Move, faded: Int) -> Bool {
   again is :send(other) and is_same_form(form, other, faded)
 }
 
-spec fn shifted(statement: Statement, by: Int) -> Statement {
+// The same objection, about the certificates whose serial numbers are `offset` higher.
+spec fn shifted(objection: Objection, offset: Int) -> Objection {
+  :contradiction(one, other) = objection else return objection
+  :contradiction(shifted_statement(one, offset), shifted_statement(other, offset))
+}
+
+spec fn shifted_statement(statement: Statement, offset: Int) -> Statement {
   match statement.source {
     :form => statement
     :enclosure(serial) => Statement {
       ..statement,
-      source: :enclosure(if 0 <= serial + by <= Int.max_value() { serial + by } else { -1 }),
+      source: :enclosure(shifted_serial(serial, offset)),
     }
     :carbon_copy(serial) => Statement {
       ..statement,
-      source: :carbon_copy(if 0 <= serial + by <= Int.max_value() { serial + by } else { -1 }),
+      source: :carbon_copy(shifted_serial(serial, offset)),
     }
   }
 }
 
-spec fn moved(objection: Objection, by: Int) -> Objection {
-  if objection is :contradiction(one, other) {
-    :contradiction(shifted(one, by), shifted(other, by))
-  } else {
-    objection
-  }
+// No certificate is number -1.
+spec fn shifted_serial(serial: Int, offset: Int) -> Int {
+  if 0 <= serial + offset <= Int.max_value() { serial + offset } else { -1 }
 }
 
+// Each objection to one of the two forms has its twin for the other.
 proof fn is_read_alike(desk: Desk, new: Branch, late: Branch, faded: Int, form: Form, again: Form) {
   require is_rerun(new, late, faded), is_same_form(form, again, faded)
   require desk.department != :payroll or desk.favour == :sympathy
   claim is_in_order(desk, new, form) == is_in_order(desk, late, again)
 
-  prove every serial: Int {
-    if 0 <= serial < new.certificates.size {
-      form.enclosures.has(serial) == again.enclosures.has(faded + serial)
-    }
+  prove every it: Objection {
+    if really_fails(desk, new, form, it) { really_fails(desk, late, again, shifted(it, faded)) }
   }
 
   prove every it: Objection {
-    if really_fails(desk, new, form, it) { really_fails(desk, late, again, moved(it, faded)) }
-  }
-
-  prove every it: Objection {
-    if really_fails(desk, late, again, it) { really_fails(desk, new, form, moved(it, -faded)) }
+    if really_fails(desk, late, again, it) { really_fails(desk, new, form, shifted(it, -faded)) }
   }
 }
 
+// If both branches make the same move, the one is still a rerun of the other.
 proof fn keeps_in_step(
   bureaucracy: Bureaucracy,
   faded: Int,
@@ -132,23 +131,24 @@ proof fn ends_alike(
   if route.is_empty() {
     has_one_ending(bureaucracy, tidying, tidy, late)
   } else {
-    (r, w) = (route.size - 1, whole.size - 1)
+    (last, last_again) = (route.size - 1, whole.size - 1)
     prove every a: Branch {
       every b: Branch {
-        if leads_to(bureaucracy, route[..r], a)
-            and leads_to(bureaucracy, whole[..w], b)
-            and follows(bureaucracy, a, route[r], new)
-            and follows(bureaucracy, b, whole[w], late) {
+        if leads_to(bureaucracy, route[..last], a)
+            and leads_to(bureaucracy, whole[..last_again], b)
+            and follows(bureaucracy, a, route[last], new)
+            and follows(bureaucracy, b, whole[last_again], late) {
           is_rerun(new, late, faded)
         }
       }
     } by {
-      ends_alike(bureaucracy, route[..r], a, tidying, tidy, whole[..w], b)
-      keeps_in_step(bureaucracy, faded, a, route[r], new, b, whole[w], late)
+      ends_alike(bureaucracy, route[..last], a, tidying, tidy, whole[..last_again], b)
+      keeps_in_step(bureaucracy, faded, a, route[last], new, b, whole[last_again], late)
     }
   }
 }
 
+// So a tidy branch that takes the case's own route gets paid, as a new one does.
 pub proof fn pays_again(case: Case, tidying: [Move], tidy: Branch, whole: [Move]) {
   spec faded = tidy.certificates.size
 

@@ -58,8 +58,7 @@ fn careless_move(edit rng: random.Rng, bureaucracy: Bureaucracy, made: [Move]) -
   :send(form)
 }
 
-// Every printed line, oldest first. The days left are pencilled beside a certificate, and do
-// change.
+// Every printed line, oldest first. The days left beside a certificate do change.
 fn printed_lines(tab: BrowserTab) -> List<Text> {
   tab.texts(css(".sheet :is(h3, li, p:not(.remaining))")).reversed()
 }
