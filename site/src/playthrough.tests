@@ -3,9 +3,9 @@ import json { Json }
 import test_tabs { BrowserTab, css, open_tab }
 import ./helpers { become, befriend, card, date, days_on_fax, press }
 import ./rules/branch { Form }
-import ./rules/correspondence { Step }
+import ./rules/correspondence { Correspondence, Step }
 import ./rules/generator { CaseNumber, case_for }
-import ./rules/moves { Move }
+import ./rules/moves { Move, replay }
 import ./words/wording
 
 fn fill_in(tab: BrowserTab, form: Form) {
@@ -43,15 +43,18 @@ test "a generated case's route wins in the page, in the official time" with test
   expect tab.texts(css("dd"))[..3] == ["{case.par()}", "{case.par()}", "0"]
 }
 
-data Save { steps: List<Step> }
+data Save { case_number: CaseNumber, steps: List<Step> }
 
 Save is Json
 
-// The move that the first line of the newest page two asks for.
+// The move that the first line of the newest page two asks for. The save has to hold the whole
+// route, or the next page two couldn't keep to it.
 fn first_advice(tab: BrowserTab) -> Move {
   save = json.decode<Save>(tab.stored(:local, "kindly-resend-page-two") else "")
   some(:page_two([move, ..])) = save.steps.last() else panic("no page two")
   expect tab.texts(css(".newest .procedure li")).first() == wording.instruction(move)
+  bureaucracy = case_for(save.case_number).bureaucracy
+  expect replay(bureaucracy, Correspondence(bureaucracy, save.steps).advised_route).is_reinstated()
   move
 }
 
