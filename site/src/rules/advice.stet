@@ -5,7 +5,7 @@ import ./bureaucracy { Bureaucracy }
 import ./calendar { weekday_of }
 import ./case { Case }
 import ./correspondence { Correspondence }
-import ./history { begins_with, gets_paid, goes_on, is_no_later, leads_to, only_ending }
+import ./history { begins_with, gets_paid, goes_on, is_no_later, is_sooner, leads_to, only_ending }
 import ./moves { Move, play, replay }
 import ./planner
 import ./rerun { is_same_move, pays_again }
@@ -27,6 +27,11 @@ fn best_route(case: Case, made: [Move], advised: [Move]) -> List<Move> {
   claim if begins_with(advised, made) { is_no_later(case.bureaucracy, result, advised) }
   claim if begins_with(case.route, made) { is_no_later(case.bureaucracy, result, case.route) }
 
+  // It only goes back on its own advice to get them paid sooner.
+  claim if begins_with(advised, made) {
+    result == advised or is_sooner(case.bureaucracy, result, advised)
+  }
+
   bureaucracy = case.bureaucracy
   var best = fresh_start(case, made)
   found = planner.find_route(bureaucracy, replay(bureaucracy, made), case.route.size + 8)
@@ -47,6 +52,7 @@ fn prefer(edit best: List<Move>, bureaucracy: Bureaucracy, route: [Move]) {
   proved require gets_paid(bureaucracy, best)
   claim gets_paid(bureaucracy, best) and (best == route or best == old best)
   claim is_no_later(bureaucracy, best, route) and is_no_later(bureaucracy, best, old best)
+  claim best == route or is_sooner(bureaucracy, best, route)
 
   ending = replay(bureaucracy, route)
   so_far = replay(bureaucracy, best)

@@ -43,6 +43,10 @@ pub fn Bureaucracy.has_strict_payroll(self) -> Bool {
 
 // The departments whose certificates this desk asks for.
 pub fn Desk.wants(self) -> List<Department> {
+  claim every issuer: Department {
+    result.has(issuer) == any rule in @rules { rule.demand == :approval(issuer) }
+  }
+
   @rules.filter_map(rule => if rule.demand is :approval(issuer) { some(issuer) } else { none })
 }
 

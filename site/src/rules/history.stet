@@ -38,6 +38,17 @@ pub spec fn is_no_later(bureaucracy: Bureaucracy, route: [Move], other: [Move]) 
   }
 }
 
+// If `other` gets the branch paid, `route` ends on an earlier day.
+pub spec fn is_sooner(bureaucracy: Bureaucracy, route: [Move], other: [Move]) -> Bool {
+  every paid: Branch {
+    if leads_to(bureaucracy, other, paid) and paid.is_reinstated() {
+      any ending: Branch {
+        leads_to(bureaucracy, route, ending) and ending.today < paid.today
+      }
+    }
+  }
+}
+
 pub spec fn begins_with(route: [Move], made: [Move]) -> Bool {
   made.size <= route.size and route[..made.size] == made
 }
