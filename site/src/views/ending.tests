@@ -1,6 +1,7 @@
 import test_tabs { BrowserTab, css, open_tab, wait }
 import ../helpers {
-  card, date, days_on_fax, get_as_far_as_census, ink_on_fax, ink_on_floor, objections, press, send,
+  befriend, card, date, days_on_fax, get_as_far_as_census, ink_on_fax, ink_on_floor, objections,
+  press, send,
 }
 import ../rules/departments { Department }
 
@@ -33,6 +34,18 @@ test "page two gets a player out of a muddle, and the ending counts it" {
     == ["Fax Payroll, declaring “Three” and “Last Tuesday”, and enclose No. 1 and No. 4."]
   send(tab, "Payroll", ["Last Tuesday"])
   expect tab.texts(css("dd")) == ["9", "7", "1", "3", "1"]
+}
+
+test "page two repeats an answer that's on a certificate, even if no department insists on it" {
+  tab = open_tab("/")
+  get_as_far_as_census(tab)
+  befriend(tab, "Registry", "Mr Voss")
+  send(tab, "Registry", ["1987"])
+  press(tab, "Stuck? Ask for page two")
+  expect tab.texts(css(".procedure li"))
+    == ["Fax Payroll, declaring “Three” and “1987”, and enclose No. 1 and No. 4."]
+  send(tab, "Payroll")
+  expect tab.texts(css(".verdict")) == ["Branch 114 was reinstated on day 9, as a ship."]
 }
 
 test "page two shows three steps, takes no time, and isn't sent twice running" {
