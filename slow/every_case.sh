@@ -20,3 +20,5 @@ check generator.stet \
 for stride in 1 3; do
   check advice.stet "check_advice(CaseNumber(each(4000..9000)), $stride)" '=> ok (all 5000 cases)'
 done
+
+check advice.stet 'check_last_fax(CaseNumber(each(4000..9000)))' '=> ok (all 5000 cases)'

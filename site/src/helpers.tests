@@ -3,12 +3,13 @@ import json
 import random { Rng }
 import test_tabs { BrowserTab, css, wait }
 import ./rules/branch { Branch, Form }
-import ./rules/bureaucracy { Bureaucracy }
+import ./rules/bureaucracy { Bureaucracy, Desk }
 import ./rules/correspondence { Step }
 import ./rules/departments { Department }
 import ./rules/generator { CaseNumber }
 import ./rules/moves { Move }
 import ./rules/options { Options }
+import ./rules/review
 
 // Hands the page a game in which these moves have been made.
 pub fn load(tab: BrowserTab, number: CaseNumber, moves: [Move]) {
@@ -16,14 +17,33 @@ pub fn load(tab: BrowserTab, number: CaseNumber, moves: [Move]) {
   tab.store(:local, "kindly-resend-page-two", "\{\"case_number\": {number}, \"steps\": {steps}}")
 }
 
+// Tries every way to fill in the page's form, so that it shares no blind spot with the planner.
+pub fn forms_in_order(branch: Branch, desk: Desk) -> List<Form> {
+  var forms: List<Form> = [Form { department: desk.department }]
+  for topic in desk.questions {
+    answers = topic.answers()
+    forms = forms.flat_map(form => answers.map(it => Form { ..form, answers: form.answers + [it] }))
+  }
+
+  for issuer in desk.wants() {
+    serials = branch.valid_from(issuer)
+    forms = forms + forms.flat_map(form => serials.map(it => Form {
+      ..form,
+      enclosures: form.enclosures + [it],
+    }))
+  }
+
+  forms.filter(form => review.objections(desk, branch, form).is_empty())
+}
+
 // A move at random that isn't rejected and doesn't win.
 pub fn aimless_move(edit rng: Rng, bureaucracy: Bureaucracy, branch: Branch) -> Move {
-  moves = Options(bureaucracy)
-    .moves(bureaucracy, branch)
-    .filter(move => move is not :send(Form { department: :payroll, .. }))
-  forms = moves.filter(move => move is :send(_))
-  choices = if not forms.is_empty() and rng.chance(0.7) { forms } else { moves }
-  choices[rng.below(choices.size)]
+  forms = bureaucracy.desks
+    .filter(desk => desk.department != :payroll)
+    .flat_map(desk => forms_in_order(branch, desk))
+  if not forms.is_empty() and rng.chance(0.7) { return :send(forms[rng.below(forms.size)]) }
+  others = Options(bureaucracy).moves(bureaucracy, branch).filter(move => move is not :send(_))
+  others[rng.below(others.size)]
 }
 
 // Presses a button that uses the fax machine, and lets the reply print.

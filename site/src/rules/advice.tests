@@ -1,5 +1,5 @@
 import random
-import ../helpers { aimless_move }
+import ../helpers { aimless_move, forms_in_order }
 import ./correspondence { Step }
 import ./generator { CaseNumber, case_for }
 import ./paperwork { Paperwork }
@@ -97,6 +97,42 @@ test "page two can be followed to the end in any case, from anywhere" (
   set_time_limit(120s)
   case = case_for(number)
   _ = follow(case, wander(case, seed), stride)
+}
+
+// The official route short of its last fax, with each form filled in any way that would be
+// approved.
+fn improvise(case: Case, seed: Int) -> List<Move> {
+  var rng = random.new(seed), branch = Branch {}, made = List<Move>()
+  for official in case.route[..case.route.size - 1] {
+    var move = official
+    if official is :send(form) and case.bureaucracy.desk(form.department) is some(desk) {
+      forms = forms_in_order(branch, desk)
+      if not forms.is_empty() { move = :send(forms[rng.below(forms.size)]) }
+    }
+
+    play(edit branch, case.bureaucracy, move)
+    made.push(move)
+  }
+
+  made
+}
+
+// slow/every_case.sh runs this on every number.
+fn check_last_fax(number: CaseNumber) {
+  case = case_for(number)
+  payroll = case.bureaucracy.desk(:payroll) else panic("every case has Payroll")
+  for seed in 0..10 {
+    made = improvise(case, seed)
+    branch = replay(case.bureaucracy, made)
+    if not forms_in_order(branch, payroll).is_empty() {
+      expect follow(case, made, 1) == branch.today
+    }
+  }
+}
+
+test "if any fax would win today, page two gets the branch paid today" (number: CaseNumber) {
+  set_time_limit(120s)
+  check_last_fax(number)
 }
 
 // slow/every_case.sh runs this on every number.
