@@ -21,7 +21,11 @@ pub fn Options.new(bureaucracy: Bureaucracy) -> Options {
 }
 
 pub fn Options.moves(self, bureaucracy: Bureaucracy, branch: Branch) -> List<Move> {
-  forms = bureaucracy.desks.flat_map(desk => @acceptable_forms(branch, desk))
+  // A player may have declared anything, and a later form may have to agree with it.
+  on_paper =
+    branch.certificates.filter(it => it.is_valid_on(branch.today)).flat_map(it => it.answers)
+  answers = Answer.all.filter(it => @answers.has(it) or on_paper.has(it))
+  forms = bureaucracy.desks.flat_map(desk => acceptable_forms(branch, desk, answers))
   forms.map(form => Move.send(form)) + @other_moves.filter(move => match move {
     :befriend(department) => branch.friend != department
     :reclassify(classification) => branch.classification != classification
@@ -29,7 +33,7 @@ pub fn Options.moves(self, bureaucracy: Bureaucracy, branch: Branch) -> List<Mov
   })
 }
 
-fn Options.acceptable_forms(self, branch: Branch, desk: Desk) -> List<Form> {
+fn acceptable_forms(branch: Branch, desk: Desk, worth_trying: [Answer]) -> List<Form> {
   var forms: List<Form> = [Form { department: desk.department }]
   for demand in branch.demands_at(desk) {
     :approval(issuer) = demand else continue
@@ -40,7 +44,7 @@ fn Options.acceptable_forms(self, branch: Branch, desk: Desk) -> List<Form> {
   }
 
   for topic in desk.questions {
-    answers = @answers.filter(answer => answer.topic == topic)
+    answers = worth_trying.filter(answer => answer.topic == topic)
     forms = forms.flat_map(form => answers.map(it => Form { ..form, answers: form.answers + [it] }))
   }
 
