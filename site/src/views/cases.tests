@@ -42,6 +42,14 @@ test "a number that isn't a case loses nothing" {
   expect tab.is_visible("Case 1") and date(tab) == "Day 2, Tuesday"
 }
 
+test "pressing Enter twice on New case shreds nothing" {
+  tab = open_tab("/")
+  press(tab, "Wait a day")
+  tab.press_in("New case", "enter")
+  tab.press("enter")
+  expect tab.texts(css(".case-number")) == ["Case 1"] and date(tab) == "Day 2, Tuesday"
+}
+
 test "a restart keeps the pencilled notes, and clears the forms" {
   tab = open_tab("/")
   send(tab, "Census", ["Migratory"])
