@@ -1,5 +1,6 @@
-import test_tabs { css, open_tab, wait }
-import ./helpers { date, press, send }
+import test_tabs { BrowserTab, css, open_tab, wait }
+import ./helpers { date, load, press, saved_game, send }
+import ./rules/first_case { first_case }
 
 with test_tabs
 
@@ -17,6 +18,37 @@ test "a double click costs one day, and a reload costs none" {
   expect tab.texts(css(".newest")) == ["Day 1. Nothing sent, and nothing received."]
   tab.reload()
   expect date(tab) == "Day 2, Tuesday"
+}
+
+// Shows case 1 after so many of its route's moves, with the folder open at `divider`.
+fn set_scene(tab: BrowserTab, moves_made: Int, divider: Str) {
+  load(tab, 1, first_case.route[..moves_made])
+  tab.reload()
+  if tab.is_visible(divider) { tab.click(divider) }
+}
+
+// The label of every button that shows. A card's label is less than its text.
+fn buttons(tab: BrowserTab) -> List<Text> {
+  tab.texts(css("button:not(.index-card, .icon), .index-card b")) + ["Sound"]
+}
+
+test "no button changes the game more when its key is pressed twice than when it's pressed once" {
+  set_time_limit(120s)
+  (moves_made, divider) = each((5, "Application"), (5, "Reclassification"), (7, "Application"))
+  key = each("enter", "space")
+  tab = open_tab("/")
+  set_scene(tab, moves_made, divider)
+  for label in buttons(tab) {
+    [once, twice] = [1, 2].map(presses => {
+      set_scene(tab, moves_made, divider)
+      tab.focus(label)
+      for _ in 0..presses { tab.press(key) }
+      wait(1s)
+      (label, saved_game(tab))
+    }) else panic("two tries")
+
+    expect twice == once
+  }
 }
 
 test "two tabs play the same game" {

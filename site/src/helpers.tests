@@ -17,6 +17,8 @@ pub fn load(tab: BrowserTab, number: CaseNumber, moves: [Move]) {
   tab.store(:local, "kindly-resend-page-two", "\{\"case_number\": {number}, \"steps\": {steps}}")
 }
 
+pub fn saved_game(tab: BrowserTab) -> Text? { tab.stored(:local, "kindly-resend-page-two") }
+
 // Tries every way to fill in the page's form, so that it shares no blind spot with the planner.
 pub fn forms_in_order(branch: Branch, desk: Desk) -> List<Form> {
   var forms: List<Form> = [Form { department: desk.department }]
