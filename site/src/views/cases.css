@@ -1,6 +1,6 @@
 .cases { width: min(36rem, 100vw - 24px); background: var(--paper) }
 
-h2 { font: 700 24px/1.2 var(--font-heading) }
+h2 { outline: 0; font: 700 24px/1.2 var(--font-heading) }
 
 .reaches { display: grid; grid-template-columns: repeat(auto-fit, minmax(92px, 1fr)); gap: 8px }
 .reaches button { display: grid; justify-items: center; gap: 0; padding: 12px 4px; border-radius: 2px 12px 2px 2px; font-weight: 700; background: var(--manila) }

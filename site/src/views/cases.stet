@@ -27,7 +27,8 @@ pub view Cases(on.close) {
   }
 
   <dialog.Dialog class="cases" aria-label="New case" on.close={on.close()}>
-    <h2>"Be deleted by somebody new"</h2>
+    // The keyboard starts here, or a second Enter would press a button that shreds the game.
+    <h2 tabindex="-1" autofocus>"Be deleted by somebody new"</h2>
     <p>
       "Every bureaucracy is different, and every one has a way through."
       if game.is_under_way { <b>" Your present correspondence will be shredded."</b> }
