@@ -39,15 +39,11 @@ test "no button changes the game more when its key is pressed twice than when it
   tab = open_tab("/")
   set_scene(tab, moves_made, divider)
   for label in buttons(tab) {
-    [once, twice] = [1, 2].map(presses => {
-      set_scene(tab, moves_made, divider)
-      tab.focus(label)
-      for _ in 0..presses { tab.press(key) }
-      wait(1s)
-      (label, saved_game(tab))
-    }) else panic("two tries")
-
-    expect twice == once
+    set_scene(tab, moves_made, divider)
+    tab.press_in(label, key)
+    after_one = saved_game(tab)
+    tab.press(key)
+    expect (label, saved_game(tab)) == (label, after_one)
   }
 }
 
