@@ -46,6 +46,21 @@ test "a half-filled form is still there after a look at another" {
   expect tab.is_checked("Migratory") and not tab.is_checked("Three")
 }
 
+test "a half-filled form is still there after a reload" {
+  tab = open_tab("/")
+  tab.click("Migratory")
+  tab.reload()
+  expect tab.is_checked("Migratory")
+}
+
+test "a restart in another tab clears this tab's forms too" {
+  (tab, other) = (open_tab("/"), open_tab("/"))
+  tab.click("Migratory")
+  other.click("New case")
+  other.click("Restart case 1, keeping my notes")
+  expect tab.is_checked("Three")
+}
+
 // How often each answer is named on the whole screen.
 fn mentions(tab: BrowserTab, topic: Topic) -> List<Int> {
   screen = tab.texts(css("body")).join("")
