@@ -1,3 +1,4 @@
+import random
 import test_tabs { BrowserTab, css, open_tab, wait }
 import ./helpers { date, load, press, saved_game, send }
 import ./rules/first_case { first_case }
@@ -45,6 +46,39 @@ test "no button changes the game more when its key is pressed twice than when it
     tab.press(key)
     expect (label, saved_game(tab)) == (label, after_one)
   }
+}
+
+// All that's shown for each department in case 1, which includes the boxes that are ticked.
+fn screens(tab: BrowserTab) -> List<Text> {
+  first_case.bureaucracy.desks.map(desk => {
+    tab.click(desk.department.label)
+    tab.screen()
+  })
+}
+
+test "whatever has been done in one tab is there in another, and after a reload" {
+  set_time_limit(120s)
+  var rng = random.new(each(0..6))
+  tab = open_tab("/")
+  load(tab, 1, first_case.route[..5])
+  for _ in 0..6 {
+    department = first_case.bureaucracy.desks[rng.below(5)].department
+    tab.click(department.label)
+    for box in 1..=tab.count(css("fieldset")) {
+      choices = "fieldset:nth-of-type({box}) label"
+      count = tab.count(css(choices))
+      if count > 0 {
+        tab.click(css("{choices}:nth-of-type({rng.between(1, count)}) input"))
+      }
+    }
+
+    if rng.chance(0.3) { press(tab, "Fax it to {department.label}") }
+  }
+
+  shown = screens(tab)
+  expect screens(open_tab("/")) == shown
+  tab.reload()
+  expect screens(tab) == shown
 }
 
 test "two tabs play the same game" {
