@@ -89,6 +89,14 @@ test "two tabs play the same game" {
   expect date(one) == "Day 3, Wednesday" and date(other) == "Day 3, Wednesday"
 }
 
+test "a save from before forms were kept still loads" {
+  tab = open_tab("/")
+  old_save = `{"case_number":6001,"steps":[{"move":"wait"}],"old_notes":[]}`
+  tab.store(:local, "kindly-resend-page-two", old_save)
+  tab.reload()
+  expect tab.is_visible("Case 6001") and date(tab) == "Day 2, Tuesday"
+}
+
 test "a save that can't be read starts a new game" {
   tab = open_tab("/")
   tab.store(:local, "kindly-resend-page-two", `{"case_number": 17}`)

@@ -1,5 +1,4 @@
-// The page's state. Little is saved but the case number and the steps, since the rest follows from
-// them.
+// The page's state. Only what the player chose is saved, since the rest follows from that.
 import json { Json }
 import storage
 import ./rules/advice
@@ -12,7 +11,12 @@ import ./rules/moves { Move }
 import ./rules/paperwork { Paperwork }
 
 // `old_notes` has what was learned in earlier tries at the same case.
-data Saved { case_number: CaseNumber = 1, steps: List<Step> = [], old_notes: List<Note> = [] }
+data Saved {
+  case_number: CaseNumber = 1,
+  steps: List<Step> = [],
+  old_notes: List<Note> = [],
+  paperwork: Paperwork = Paperwork(),
+}
 
 Saved is Json
 
@@ -34,19 +38,17 @@ pub live notes = @saved.value.old_notes
 pub live is_under_way = not @saved.value.steps.is_empty() and not @branch.is_reinstated()
 pub live is_printing = take_step.running
 
-pub var paperwork = Paperwork()
+pub live paperwork = @saved.value.paperwork
 
-pub fn declare(reader: Department, answer: Answer) { @paperwork.declare(reader, answer) }
+pub fn declare(reader: Department, answer: Answer) {
+  @saved.change(it => it.paperwork.declare(reader, answer))
+}
 
 pub fn enclose(reader: Department, issuer: Department, serial: Int?) {
-  @paperwork.enclose(reader, issuer, serial)
+  @saved.change(it => it.paperwork.enclose(reader, issuer, serial))
 }
 
-pub fn send_form(desk: Desk) {
-  if @is_printing { return }
-  make_move(:send(@paperwork.form(@branch, desk)))
-  @paperwork.clear_enclosures(desk.department)
-}
+pub fn send_form(desk: Desk) { make_move(:send(@paperwork.form(@branch, desk))) }
 
 pub fn make_move(move: Move) { take_step(:move(move)) }
 
@@ -66,14 +68,17 @@ pub fn try_again() {
 fn start(game: Saved) {
   take_step.stop()
   @saved.set(game)
-  @paperwork = Paperwork()
 }
 
 // The line is busy while a sheet prints, so a double click doesn't cost two days.
 action take_step(step: Step) {
   skip if running
 
-  @saved.change(it => it.steps.push(step))
+  @saved.change(it => {
+    it.steps.push(step)
+    if step is :move(:send(form)) { it.paperwork.clear_enclosures(form.department) }
+  })
+
   Window.scroll("roll", 0, 0)
   Window.scroll_into_view("machine")
   await sleep(printing_time)

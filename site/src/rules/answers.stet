@@ -8,6 +8,8 @@ pub table Topic | label: Str {
   business      | "Business"
 }
 
+pub Topic is Json
+
 // The first answer on each topic is the true one, which no rule cares about.
 pub table Answer | topic: Topic | label: Str {
   swindon        | :whereabouts | "Swindon"

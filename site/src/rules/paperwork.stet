@@ -1,4 +1,5 @@
 // The forms on the player's desk, which stay half filled in while they look at something else.
+import json { Json }
 import ./answers { Answer, Topic }
 import ./branch { Branch, Form }
 import ./bureaucracy { Desk }
@@ -11,6 +12,8 @@ pub type Paperwork {
   enclosures: Map<(Department, Department), Int?> = Map(),
 }
   claim every key, answer in @answers { answer.topic == key.1 }
+
+pub Paperwork is Json
 
 pub fn Paperwork.new() -> Paperwork { Paperwork {} }
 
