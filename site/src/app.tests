@@ -89,6 +89,14 @@ test "two tabs play the same game" {
   expect date(one) == "Day 3, Wednesday" and date(other) == "Day 3, Wednesday"
 }
 
+// A tab that's frozen, or kept for the Back button, isn't told of what another saves.
+test "a tab that has been asleep doesn't fax its form to a case that it hasn't seen" {
+  tab = open_tab("/")
+  tab.store(:local, "kindly-resend-page-two", `{"case_number": 6001}`, is_heard: false)
+  send(tab, "Payroll")
+  expect tab.is_visible("Case 6001") and date(tab) == "Day 1, Monday"
+}
+
 test "a save from before forms were kept still loads" {
   tab = open_tab("/")
   old_save = `{"case_number":6001,"steps":[{"move":"wait"}],"old_notes":[]}`
