@@ -1,6 +1,6 @@
 import random
 import test_tabs { BrowserTab, css, open_tab, wait }
-import ./helpers { date, load, press, saved_game, send }
+import ./helpers { date, load, press, save_of, saved_game, send }
 import ./rules/first_case { first_case }
 
 with test_tabs
@@ -95,6 +95,43 @@ test "a tab that has been asleep doesn't fax its form to a case that it hasn't s
   tab.store(:local, "kindly-resend-page-two", `{"case_number": 6001}`, is_heard: false)
   send(tab, "Payroll")
   expect tab.is_visible("Case 6001") and date(tab) == "Day 1, Monday"
+}
+
+// The clicks for each way in which the page changes its game.
+const changes: List<List<Text>> = [
+  ["Wait a day"],
+  ["Stuck? Ask for page two"],
+  ["Migratory"],
+  ["Enclose nothing from Fire"],
+  ["Fax it to Payroll"],
+  ["Befriend Mrs Okafor"],
+  ["Reclassification", "Become a museum"],
+  ["New case", "Local, 4 departments"],
+  ["New case", "Restart case 1, keeping my notes"],
+]
+
+test "a control changes the saved game only if that's the one on the screen" {
+  set_time_limit(120s)
+  clicks = each(changes)
+  tab = open_tab("/")
+  for unseen in [none, some(save_of(6001, [])), some(save_of(1, first_case.route[..6]))] {
+    set_scene(tab, 5, "Application")
+    if unseen is some(text) {
+      tab.store(:local, "kindly-resend-page-two", text, is_heard: false)
+    }
+
+    before = saved_game(tab)
+    for label in clicks { tab.click(label) }
+
+    wait(1s)
+    expect (saved_game(tab) == before) == (unseen is not none)
+
+    // Either way, the tab ends up showing the game that's saved.
+    tab.click("Payroll")
+    shown = tab.screen()
+    tab.reload()
+    expect tab.screen() == shown
+  }
 }
 
 test "a save from before forms were kept still loads" {

@@ -11,10 +11,14 @@ import ./rules/moves { Move }
 import ./rules/options { Options }
 import ./rules/review
 
-// Hands the page a game in which these moves have been made.
-pub fn load(tab: BrowserTab, number: CaseNumber, moves: [Move]) {
+// The saved text of a game in which these moves have been made.
+pub fn save_of(number: CaseNumber, moves: [Move]) -> Text {
   steps = json.encode(moves.map(move => Step.move(move)))
-  tab.store(:local, "kindly-resend-page-two", "\{\"case_number\": {number}, \"steps\": {steps}}")
+  "\{\"case_number\": {number}, \"steps\": {steps}}"
+}
+
+pub fn load(tab: BrowserTab, number: CaseNumber, moves: [Move]) {
+  tab.store(:local, "kindly-resend-page-two", save_of(number, moves))
 }
 
 pub fn saved_game(tab: BrowserTab) -> Text? { tab.stored(:local, "kindly-resend-page-two") }
