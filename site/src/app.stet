@@ -9,6 +9,9 @@ import ./views/folder { Divider, Folder }
 import ./views/help { Help }
 import ./views/roll { Roll }
 
+// Nothing is saved without a check that the saved game is the one on the screen.
+claim never uses Storage.set except [game.change_shown_game]
+
 type Dialog = cases | help
 
 view Page() {

@@ -134,6 +134,20 @@ test "a control changes the saved game only if that's the one on the screen" {
   }
 }
 
+test "the game goes on while it can't be saved, and is saved whole once it can" {
+  tab = open_tab("/")
+  press(tab, "Wait a day")
+  tab.set_storage_full(true)
+  tab.click("Migratory")
+  for _ in 0..2 { press(tab, "Wait a day") }
+
+  expect date(tab) == "Day 4, Thursday"
+  tab.set_storage_full(false)
+  press(tab, "Wait a day")
+  tab.reload()
+  expect date(tab) == "Day 5, Friday" and tab.is_checked("Migratory")
+}
+
 test "a save from before forms were kept still loads" {
   tab = open_tab("/")
   old_save = `{"case_number":6001,"steps":[{"move":"wait"}],"old_notes":[]}`

@@ -40,12 +40,23 @@ pub live is_printing = take_step.running
 
 pub live paperwork = @saved.value.paperwork
 
+// A tab that has been asleep may be showing a game that another has since changed or replaced. What
+// the player did was meant for the one shown, so the tab only catches up, and this returns false.
+fn change_shown_game(change: pure fn(edit Saved)) -> ignorable Bool {
+  shown = @saved.value
+  @saved.change(it => {
+    is_shown = it == shown
+    if is_shown { change(edit it) }
+    is_shown
+  })
+}
+
 pub fn declare(reader: Department, answer: Answer) {
-  @saved.change(it => it.paperwork.declare(reader, answer))
+  change_shown_game(it => it.paperwork.declare(reader, answer))
 }
 
 pub fn enclose(reader: Department, issuer: Department, serial: Int?) {
-  @saved.change(it => it.paperwork.enclose(reader, issuer, serial))
+  change_shown_game(it => it.paperwork.enclose(reader, issuer, serial))
 }
 
 pub fn send_form(desk: Desk) { make_move(:send(@paperwork.form(@branch, desk))) }
@@ -67,18 +78,19 @@ pub fn try_again() {
 
 fn start(game: Saved) {
   take_step.stop()
-  @saved.set(game)
+  change_shown_game(it => it = game)
 }
 
 // The line is busy while a sheet prints, so a double click doesn't cost two days.
 action take_step(step: Step) {
   skip if running
 
-  @saved.change(it => {
+  is_taken = change_shown_game(it => {
     it.steps.push(step)
     if step is :move(:send(form)) { it.paperwork.clear_enclosures(form.department) }
   })
 
+  if not is_taken { return }
   Window.scroll("roll", 0, 0)
   Window.scroll_into_view("machine")
   await sleep(printing_time)
