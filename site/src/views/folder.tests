@@ -77,6 +77,18 @@ test "a carbon copy is shown on the desk that it reached, and is held against th
   expect tab.texts(css(".newest h3")) == ["Notice of No Fire"]
 }
 
+test "a clerk doesn't offer to lose a carbon copy that has already gone" {
+  tab = open_tab("/")
+  get_as_far_as_census(tab)
+  expect tab.texts(css(".favour"))
+    == ["For a friend, Mr Tanaka would lose the carbon copy of any new certificate."]
+  befriend(tab, "Census", "Mr Tanaka")
+  expect tab.texts(css(".terms")) == ["Issues the Return of Heads, valid for 3 days."]
+  tab.click("Fire")
+  expect tab.texts(css(".carbon-copy"))
+    == ["Carbon copy from Census, through day 8. Staff: None living"]
+}
+
 test "of two certificates, the clerk reads the one that's chosen" {
   tab = open_tab("/")
   befriend(tab, "Fire", "Ms Ashby")
