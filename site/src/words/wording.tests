@@ -1,3 +1,7 @@
+import ../rules/branch { Branch }
+import ../rules/bureaucracy { Bureaucracy, Favour }
+import ../rules/moves { play }
+
 const certificates: List<Certificate> = [
   Certificate { issuer: :maps, issued_on: 1, days: 2 },
   Certificate { issuer: :census, issued_on: 2, days: 9 },
@@ -22,6 +26,17 @@ test "a contradiction names both answers, and where each was read" {
   expect objection(clash, certificates, 7)
     == "Staff is “Three” on the enclosed Grant of Position of day 6, "
       + "but “Migratory” on our carbon copy of your Return of Heads of day 2."
+}
+
+// A friend can't alter a certificate that's already out, so no favour may sound as if it would.
+test "a favour that changes a certificate's terms says that it's for new ones" (offered: Favour) {
+  desk = Desk { department: :census, copies_to: :fire, favour: offered }
+  bureaucracy = Bureaucracy { desks: [desk] }
+  form = Form { department: :census }
+  var stranger = Branch {}, friend = Branch { friend: :census }
+  changes_terms =
+    play(edit stranger, bureaucracy, :send(form)) != play(edit friend, bureaucracy, :send(form))
+  expect favour(desk).contains("any new certificate") == changes_terms
 }
 
 expect objection(:unanswered(:staff), [], 1) == "The box marked Staff was left blank."
