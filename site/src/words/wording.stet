@@ -85,8 +85,9 @@ pub fn favour(desk: Desk) -> Text {
   match desk.favour {
     :overlooks(:approval(issuer)) => "overlook a missing {issuer.certificate}"
     :overlooks(:answer(answer)) => "overlook the rule about {answer.topic.label}"
-    :loses_copy => "lose the carbon copy"
-    :extra_ink => "print in darker ink, which lasts {days(extra_ink_days)} longer"
+    :loses_copy => "lose the carbon copy of any new certificate"
+    :extra_ink =>
+      "print any new certificate in darker ink, which lasts {days(extra_ink_days)} longer"
     :sympathy => "feel very sorry, and do nothing"
   }
 }
