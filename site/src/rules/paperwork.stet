@@ -24,6 +24,8 @@ pub fn Paperwork.declare(edit self, reader: Department, answer: Answer) {
       == if box == (reader, answer.topic) { some(answer) } else { (old @answers).get(box) }
   }
 
+  claim identical(@enclosures, old @enclosures)
+
   @answers[(reader, answer.topic)] = answer
 }
 
@@ -33,11 +35,19 @@ pub fn Paperwork.enclose(edit self, reader: Department, issuer: Department, seri
       == if box == (reader, issuer) { some(serial) } else { (old @enclosures).get(box) }
   }
 
+  claim identical(@answers, old @answers)
+
   @enclosures[(reader, issuer)] = serial
 }
 
 // After a form has gone, the next one starts with the newest certificates again.
 pub fn Paperwork.clear_enclosures(edit self, reader: Department) {
+  claim every box: (Department, Department) {
+    @enclosures.get(box) == if box.0 == reader { none } else { (old @enclosures).get(box) }
+  }
+
+  claim identical(@answers, old @answers)
+
   @enclosures.retain((key, _) => key.0 != reader)
 }
 
