@@ -110,6 +110,14 @@ fn Correspondence.resend_page_two(edit self, lines: [Move]) {
   claim @branch == old @branch and @moves == old @moves
   claim @advised_route == @moves + lines
 
+  // Earlier sheets are left alone, and the new one shows how the route begins.
+  claim @sheets.size == old @sheets.size + 1 and @sheets[..old @sheets.size] == old @sheets
+  claim @sheets.last() is some(sheet)
+    and sheet.day == @branch.today
+    and sheet.letter is :page_two(shown)
+    and shown.size == min(lines.size, 3)
+    and begins_with(lines, shown)
+
   @advised_route = @moves + lines
   legible = lines[..min(lines.size, legible_lines)]
   @sheets.push(Sheet { day: @branch.today, letter: :page_two(legible) })
