@@ -9,6 +9,7 @@ import ./rules/departments { Department }
 import ./rules/generator { CaseNumber }
 import ./rules/moves { Move }
 import ./rules/options { Options }
+import ./rules/paperwork { Paperwork }
 import ./rules/review
 
 // The saved text of a game in which these moves have been made.
@@ -50,6 +51,29 @@ pub fn aimless_move(edit rng: Rng, bureaucracy: Bureaucracy, branch: Branch) -> 
   if not forms.is_empty() and rng.chance(0.7) { return :send(forms[rng.below(forms.size)]) }
   others = Options(bureaucracy).moves(bureaucracy, branch).filter(move => move is not :send(_))
   others[rng.below(others.size)]
+}
+
+// Whether the page has controls for this move just now, as it hasn't for befriending a friend.
+pub fn is_offered(bureaucracy: Bureaucracy, branch: Branch, move: Move) -> Bool {
+  match move {
+    :send(form) => {
+      desk = bureaucracy.desk(form.department) else return false
+      var paperwork = Paperwork()
+      for answer in form.answers { paperwork.declare(desk.department, answer) }
+
+      for serial in form.enclosures {
+        paperwork.enclose(desk.department, branch.certificates[serial].issuer, serial)
+      }
+
+      filled_in = paperwork.form(branch, desk)
+      filled_in.answers == form.answers
+        and filled_in.enclosures.sorted() == form.enclosures.sorted()
+    }
+    :befriend(friend) => friend != branch.friend and bureaucracy.desk(friend) is not none
+    :reclassify(it) =>
+      it != branch.classification and (it == :office or bureaucracy.offers().has(it))
+    :wait => true
+  }
 }
 
 // Presses a button that uses the fax machine, and lets the reply print.

@@ -1,8 +1,7 @@
 import random
-import ../helpers { aimless_move, forms_in_order }
+import ../helpers { aimless_move, forms_in_order, is_offered }
 import ./correspondence { Step }
 import ./generator { CaseNumber, case_for }
-import ./paperwork { Paperwork }
 
 // Legal moves at random leave awkward certificates and carbon copies all over the building.
 fn wander(case: Case, seed: Int) -> List<Move> {
@@ -17,29 +16,6 @@ fn wander(case: Case, seed: Int) -> List<Move> {
 }
 
 fn steps_of(moves: [Move]) -> List<Step> { moves.map(move => Step.move(move)) }
-
-// Whether the page has controls for this move just now, as it hasn't for befriending a friend.
-fn is_offered(bureaucracy: Bureaucracy, branch: Branch, move: Move) -> Bool {
-  match move {
-    :send(form) => {
-      desk = bureaucracy.desk(form.department) else return false
-      var paperwork = Paperwork()
-      for answer in form.answers { paperwork.declare(desk.department, answer) }
-
-      for serial in form.enclosures {
-        paperwork.enclose(desk.department, branch.certificates[serial].issuer, serial)
-      }
-
-      filled_in = paperwork.form(branch, desk)
-      filled_in.answers == form.answers
-        and filled_in.enclosures.sorted() == form.enclosures.sorted()
-    }
-    :befriend(friend) => friend != branch.friend and bureaucracy.desk(friend) is not none
-    :reclassify(it) =>
-      it != branch.classification and (it == :office or bureaucracy.offers().has(it))
-    :wait => true
-  }
-}
 
 // After `made`, asks for page two and follows `stride` lines from the fax, again and again. Returns
 // the day on which that gets the branch paid, which no page two may have put off.

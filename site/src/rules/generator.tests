@@ -1,9 +1,9 @@
 import codec
 import json
 import sha256 { sha256 }
+import ../helpers { is_offered }
 import ./bureaucracy { Demand, Desk }
 import ./departments { Department }
-import ./moves { Move }
 
 // The departments that `start` has to hear from first, directly or through others.
 fn waits_for(bureaucracy: Bureaucracy, start: Department) -> List<Department> {
@@ -20,16 +20,6 @@ fn waits_for(bureaucracy: Bureaucracy, start: Department) -> List<Department> {
   found
 }
 
-// The page has a control for each of these moves, and for no others.
-fn can_be_made_in_page(bureaucracy: Bureaucracy, move: Move) -> Bool {
-  match move {
-    :send(form) => bureaucracy.desk(form.department)?.questions == form.answers.map(it => it.topic)
-    :befriend(department) => bureaucracy.desk(department) is not none
-    :reclassify(it) => it == :office or bureaucracy.offers().has(it)
-    :wait => true
-  }
-}
-
 // slow/every_case.sh runs this on every number.
 fn check_case(number: CaseNumber) {
   case = case_for(number)
@@ -42,7 +32,9 @@ fn check_case(number: CaseNumber) {
   expect has_contradiction(desks.flat_map(desk => desk.insists_on()))
   expect case.route.any(move => move is :befriend(_))
   expect case.route.any(move => move is :reclassify(_))
-  expect case.route.all(move => can_be_made_in_page(case.bureaucracy, move))
+  for at, move in case.route {
+    expect is_offered(case.bureaucracy, replay(case.bureaucracy, case.route[..at]), move)
+  }
 }
 
 test "a case is as large and tangled as promised, and the page can make its route's moves" {
