@@ -12,9 +12,9 @@ import ./planner
 // Case 1 is written by hand. In any other, the first digit is the number of departments.
 pub type CaseNumber = Int where it == 1 or 4000 <= it <= 8999
 
+// No number needs more than 322, and slow/every_case.sh tries them all.
 const most_drafts = 1000
 
-// The first case stands in if no draft is any good, so that there's always a route.
 pub fn case_for(number: CaseNumber) -> Case {
   if number == 1 { return first_case }
   var rng = random.new(number)
@@ -22,7 +22,7 @@ pub fn case_for(number: CaseNumber) -> Case {
     if solve(drafting.draft(edit rng, number / 1000)) is some(case) { return case }
   }
 
-  first_case
+  panic("every case number has a draft that can be done")
 }
 
 // Returns none unless the draft can be done, and doing it takes telling two different stories.

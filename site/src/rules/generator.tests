@@ -67,7 +67,7 @@ test "case 4134, which depends on how the planner ranks winners, is what it has 
   expect case.par() == 7
 }
 
-test "case 4771, which takes over 200 drafts, doesn't fall back on the first case" {
+test "case 4771, which takes the most drafts, is found" {
   expect case_for(4771).bureaucracy.desks.size == 4
 }
 
