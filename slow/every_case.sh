@@ -4,7 +4,7 @@ set -e
 
 # Evaluates $2 in the module $1, and fails unless the report says $3.
 check() {
-  report=$(stet eval --for 20m "site/src/rules/$1" "$2")
+  report=$(stet eval --for 20m "site/src/rules/$1" "$2") || { echo "$report"; exit 1; }
   echo "$report"
   echo "$report" | grep -qF "$3"
 }

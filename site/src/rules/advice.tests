@@ -21,11 +21,12 @@ fn steps_of(moves: [Move]) -> List<Step> { moves.map(move => Step.move(move)) }
 // the day on which that gets the branch paid, which no page two may have put off.
 fn follow(case: Case, made: [Move], stride: Int) -> Int {
   var steps = steps_of(made), promised = Int.max_value()
+  own_rejections = Correspondence(case.bureaucracy, steps).rejection_count()
   loop {
     fax = Correspondence(case.bureaucracy, steps)
     if fax.pay_day() is some(day) {
       expect day == promised
-      expect fax.rejection_count() == 0
+      expect fax.rejection_count() == own_rejections
       return day
     }
 
@@ -76,7 +77,7 @@ test "page two can be followed to the end in any case, from anywhere" (
 }
 
 // The official route short of its last fax, with each form filled in any way that would be
-// approved.
+// approved. If there's none, the official form is sent, and rejected.
 fn improvise(case: Case, seed: Int) -> List<Move> {
   var rng = random.new(seed), branch = Branch {}, made = List<Move>()
   for official in case.route[..case.route.size - 1] {
@@ -109,6 +110,10 @@ fn check_last_fax(number: CaseNumber) {
 test "if any fax would win today, page two gets the branch paid today" (number: CaseNumber) {
   set_time_limit(120s)
   check_last_fax(number)
+}
+
+test "page two finds the winning fax for someone who was rejected on the way" {
+  check_last_fax(4364)
 }
 
 // slow/every_case.sh runs this on every number.
