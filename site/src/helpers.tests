@@ -135,3 +135,15 @@ pub fn get_as_far_as_census(tab: BrowserTab) {
   send(tab, "Maps")
   send(tab, "Census", ["None living"])
 }
+
+// Case 4253 on day 3, holding No. 1 from Fire. Drains wants it, and sends its copies to Fire.
+pub fn get_as_far_as_drains(tab: BrowserTab) {
+  load(tab, 4253, [])
+  befriend(tab, "Fire", "Ms Ashby")
+  send(tab, "Fire", ["At sea", "None living"])
+}
+
+// The number and last day of the certificate on the newest sheet.
+pub fn newest_certificate(tab: BrowserTab) -> List<Text> {
+  tab.texts(css(".newest .certificate .caption")) + tab.texts(css(".newest .term")).filter(it => it.starts_with("Valid"))
+}
