@@ -145,5 +145,6 @@ pub fn get_as_far_as_drains(tab: BrowserTab) {
 
 // The number and last day of the certificate on the newest sheet.
 pub fn newest_certificate(tab: BrowserTab) -> List<Text> {
-  tab.texts(css(".newest .certificate .caption")) + tab.texts(css(".newest .term")).filter(it => it.starts_with("Valid"))
+  tab.texts(css(".newest .certificate .caption"))
+    + tab.texts(css(".newest .term")).filter(it => it.starts_with("Valid"))
 }

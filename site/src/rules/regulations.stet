@@ -1,6 +1,6 @@
 // What the rules mean, stated for the prover. None of this runs in the page. It shares no helper
 // with review.stet on purpose, so that a slip in one can't hide in the other.
-import ./answers { Answer }
+import ./answers { Answer, Topic }
 import ./branch { Branch, Form }
 import ./bureaucracy { Demand, Desk, Rule }
 import ./departments { Department }
@@ -32,6 +32,18 @@ pub spec fn reached(branch: Branch, form: Form, statement: Statement) -> Bool {
   }
 }
 
+// A carbon copy was on the desk already. The other two came in this fax.
+spec fn was_sent(statement: Statement) -> Bool { statement.source is :form | :enclosure(_) }
+
+// The form, or a valid certificate that's enclosed with it, says something on this topic.
+pub spec fn speaks_of(branch: Branch, form: Form, topic: Topic) -> Bool {
+  any answer: Answer {
+    answer.topic == topic
+      and (form.answers.has(answer)
+        or any serial in form.enclosures { shows(branch, serial, answer) })
+  }
+}
+
 spec fn applies(desk: Desk, branch: Branch, rule: Rule) -> Bool {
   rule.exempts != branch.classification
     and (branch.friend != desk.department or desk.favour != :overlooks(rule.demand))
@@ -60,6 +72,7 @@ pub spec fn really_fails(desk: Desk, branch: Branch, form: Form, objection: Obje
     :contradiction(one, other) => reached(branch, form, one)
       and reached(branch, form, other)
       and disagree(one.answer, other.answer)
+      and (was_sent(one) or was_sent(other))
   }
 }
 

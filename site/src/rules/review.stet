@@ -2,7 +2,7 @@
 import ./answers { Answer, Topic }
 import ./branch { Branch, Form }
 import ./bureaucracy { Demand, Desk }
-import ./regulations { is_in_order, leaves_nothing_out, reached, really_fails }
+import ./regulations { is_in_order, leaves_nothing_out, reached, really_fails, speaks_of }
 
 // How a declaration got to a desk. A certificate is given by its serial number.
 pub type Source = form | enclosure(Int) | carbon_copy(Int)
@@ -20,6 +20,11 @@ pub fn objections(desk: Desk, branch: Branch, form: Form) -> List<Objection> {
   claim every objection in result { really_fails(desk, branch, form, objection) }
   claim leaves_nothing_out(desk, branch, form, result)
   claim result.is_empty() == is_in_order(desk, branch, form)
+
+  // Whatever is lying on the desk, nobody is contradicted on something that their fax didn't say.
+  claim every objection in result {
+    if objection is :contradiction(one, _) { speaks_of(branch, form, one.answer.topic) }
+  }
 
   blanks = desk.questions.filter(topic => not form.answers.any(answer => answer.topic == topic))
   broken = desk.rules.filter(rule => {
