@@ -8,16 +8,6 @@ A puzzle game in a web page. Head office has deleted your branch, and you have t
 
 It's written in Stet, whose pages are experimental. It has been tried only in Chromium.
 
-## Open questions for the owner
-
-The brief doesn't settle these, and each can cost a player days.
-
-1. **May a form be rejected because two carbon copies disagree?** It is today, though neither was in the submission, and no form to that department passes until one fades. In case 5035, befriend Drains, and fax it twice with "Migratory" and then "Three". The alternative is to reject only when one half is on the form or an enclosure, which could change the generated cases.
-2. **Should a chosen enclosure stay chosen after a rejection?** Today it goes back to the newest certificate, while the answers stay. Someone who mends an answer and resends may enclose another certificate without noticing. The alternative is to keep the choice until the form is approved.
-3. **Is page two's fresh start acceptable?** In 19,000 positions near the official route, it was the advice in about 1 in 75, and 1 in 40 with seven or eight departments. The slowest advice there took 24 more days. The alternative is a wider search, which makes a hint slower.
-4. **Should the official procedure be the shortest?** In at least ten cases, such as 4759, one of its moves can simply be left out. The ending still says "Not a day wasted" to someone who matches it. Shortening a route changes the figure that finished games are judged by.
-5. **May page two give a secret answer?** It does, since its lines couldn't be followed otherwise. The alternative is to have the player befriend the clerk or be rejected first, which costs a day.
-
 ## How to play
 
 Get a Payslip out of Payroll in as few days as you can. Choose a department on the pinboard to see its form. Each day you can fax a form, befriend a clerk, have the branch reclassified, or wait. If you're stuck, ask for page two, which takes no time and shows the next three steps.
@@ -37,14 +27,15 @@ Where the brief is silent:
 
 - A certificate's days begin the day after it's issued. It can be used any number of times, and getting another doesn't cancel it. A week has five days.
 - A declaration reaches a department on the form, on an enclosed certificate, or on a carbon copy. A copy fades with its certificate, and doesn't count as an approval. A rejected form isn't kept.
+- A contradiction counts only if at least one half is on the form or a valid enclosure. The other may be there too, or on a valid carbon copy. Two copies that disagree only with each other reject nothing, and are never the contradiction that's named. Page two goes by the same rule.
 - A rejection lists every unmet requirement, but only one contradiction.
 - A form keeps its answers once it's been faxed, but its enclosures go back to the newest that are needed.
-- An answer that a department insists on is secret until a rejection or its clerk reveals it. Restarting a case keeps those notes. Page two may tell you to give that answer, but doesn't say that it's insisted on.
+- An answer that a department insists on is secret until a rejection or its clerk reveals it. Restarting a case keeps those notes. Page two may tell you to give that answer while it's still secret, but doesn't say that it's insisted on.
 - A friend who loses the copy, or uses darker ink, does so only for new certificates.
 - You have one friend and one classification at a time. Anything but an office must give one fixed answer, and loses one weekday, though not the day on which it's accepted.
 - Days left and ink count from the date that's shown. A finished game stands at the day of reinstatement, so the winning fax ages no certificate, and the Payslip has all of its days left.
 - A rejection goes on saying what was true on its own day.
-- Page two always has a way on. It keeps to the route that it last gave you, or to the official one if you're on that, unless it finds one that pays sooner. Its route may not be the shortest, and after a muddle it may be to wait until everything has faded and start again.
+- Page two always has a way on. It keeps to the route that it last gave you, or to the official one if you're on that, unless it finds one that pays sooner. Its route may not be the shortest, and after a muddle it may be to wait until everything has faded and start again. The owner accepts that fresh start.
 - All tabs play one game. If a tab has slept through another's changes, its next move or tick only brings it up to date.
 - There's no way to lose. The "official procedure" is the route that came with the case, and may not be the shortest.
 
@@ -57,7 +48,7 @@ Most of the claims are in site/src/rules, where regulations.stet and history.ste
 - **You fax what you chose.** A form has the answers that you picked for that department, and the enclosures that you've picked since you last faxed it, while they're valid. Changing one box changes no other. It never encloses a faded certificate. Wiring the boxes to those choices, saving them, and what an untouched box holds, are only tested.
 - **Certificates last as stated.** A clerk accepts one on each of its stated days and on no other. It states the department's usual days, or three more from a friend with extra ink, and no move alters or withdraws it.
 - **Ink looks faded exactly when no days are left.** It's then at most a fifth as strong as full ink, and otherwise at least half. It's full until its first day is over. Drawing it at that strength is only tested.
-- **Clerks know only what reached them.** Both halves of a contradiction were on the form, on a valid enclosure, or on a valid carbon copy sent to that department. No form is approved with a contradiction among those.
+- **Clerks know only what reached them, and blame you only for what you sent.** One half of a contradiction was on that very form or a valid enclosure. The other was too, or was on a valid carbon copy sent to that department. No form is approved with such a contradiction.
 - **A move does only what it says.** Your friend or classification changes only by the move that chooses it, and to the one that you chose. Until you win, a move takes you to the next day that your classification doesn't lose. The game stands where its steps lead, played in order from day 1. Saving those steps is only tested.
 - **Winning ages nothing.** A finished game's date is the date on its Payslip, and the winning move leaves every earlier certificate with the days that it had.
 - **Secrets wait to be revealed.** A try's notes are exactly the insisted answers that a rejection named or that a friend's department has. A loophole or a favour is worded the same whichever answer is the secret one. Carrying notes over a restart, and that nothing else on the screen gives one away, are only tested.
@@ -66,7 +57,7 @@ Most of the claims are in site/src/rules, where regulations.stet and history.ste
 
 ## What's only tested
 
-- Each of the 5,000 generated cases is found within 1,000 drafts. Each has circular demands, a contradiction, and a route that uses a friend and a classification, and none has changed its rules or its route. The tests try 50 of them, and slow/every_case.sh tries them all.
+- Each of the 5,000 generated cases is found within 1,000 drafts. Each has circular demands, a contradiction, and a route that uses a friend and a classification, and has the rules and route that are pinned for it. The tests try 50 of them, and slow/every_case.sh tries them all.
 - The page has a control for each move in a route. Case 1 and five generated cases are played to the end through the page.
 - Each line of page two can be followed with the page's controls, and none is rejected. That's tried after random play in cases drawn at random. slow/every_case.sh follows it from day 1 in every case, asking after each move and after every three, and case 8435 is won that way through the page.
 - If any fax would win today, page two says to send one. That's compared with a model that tries every way to fill in a form, in cases drawn at random, and in all of them by slow/every_case.sh.

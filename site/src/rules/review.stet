@@ -74,19 +74,23 @@ fn from(source: Source, answers: [Answer]) -> List<Statement> {
   answers.map(answer => Statement { answer, source })
 }
 
+// Two carbon copies that disagree with each other are no fault of the fax that's being read.
+fn is_held_against_fax(one: Statement, other: Statement) -> Bool {
+  one.answer.contradicts(other.answer)
+    and not (one.source is :carbon_copy(_) and other.source is :carbon_copy(_))
+}
+
 fn first_contradiction(seen: [Statement]) -> (Statement, Statement)? {
   claim if result is some((one, other)) {
-    seen.has(one) and seen.has(other) and one.answer.contradicts(other.answer)
+    seen.has(one) and seen.has(other) and is_held_against_fax(one, other)
   } else {
     every one in seen {
-      every other in seen { not one.answer.contradicts(other.answer) }
+      every other in seen { not is_held_against_fax(one, other) }
     }
   }
 
   for one in seen {
-    if seen.first_where(it => one.answer.contradicts(it.answer)) is some(other) {
-      return (one, other)
-    }
+    if seen.first_where(it => is_held_against_fax(one, it)) is some(other) { return (one, other) }
   }
 
   none

@@ -53,6 +53,53 @@ test "a carbon copy is read by the department that got it, until it fades" {
   expect objections(fire, branch, good_form) == []
 }
 
+test "two carbon copies that disagree count only once one of them is enclosed" {
+  herring = Certificate {
+    issuer: :drains,
+    issued_on: 2,
+    days: 5,
+    answers: [:herring],
+    copied_to: :fire,
+  }
+
+  paperclips = Certificate { ..herring, issued_on: 3, answers: [:paperclips] }
+  branch = Branch { ..holder, certificates: [from_maps, herring, paperclips] }
+  expect objections(fire, branch, good_form) == []
+  expect objections(fire, branch, Form { ..good_form, enclosures: [0, 2] }) == [
+    :contradiction(
+      Statement { answer: :herring, source: :carbon_copy(1) },
+      Statement { answer: :paperclips, source: :enclosure(2) },
+    ),
+  ]
+}
+
+test "two carbon copies that disagree aren't named ahead of two enclosures that do" {
+  herring = Certificate {
+    issuer: :drains,
+    issued_on: 1,
+    days: 5,
+    answers: [:herring],
+    copied_to: :fire,
+  }
+
+  branch = Branch {
+    today: 4,
+    certificates: [
+      herring,
+      Certificate { ..herring, answers: [:paperclips] },
+      Certificate { ..from_maps, answers: [:in_1987] },
+      Certificate { ..from_census, answers: [:bronze_age] },
+    ],
+  }
+
+  expect objections(fire, branch, Form { ..good_form, enclosures: [2, 3] }) == [
+    :contradiction(
+      Statement { answer: :in_1987, source: :enclosure(2) },
+      Statement { answer: :bronze_age, source: :enclosure(3) },
+    ),
+  ]
+}
+
 test "a carbon copy doesn't count as an approval" {
   var branch = holder
   branch.certificates[0].copied_to = :fire

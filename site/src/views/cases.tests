@@ -65,6 +65,10 @@ test "the help opens and closes" {
   tab = open_tab("/")
   tab.click("How to play")
   expect tab.is_visible("How to exist")
+  expect tab.has_text(
+    css("dialog"),
+    "only if at least one half is on your form or a valid enclosure",
+  )
   tab.press("escape")
   expect not tab.is_visible("How to exist")
 }

@@ -21,7 +21,7 @@ pub view Help(on.close) {
       </dd>
       <dt>"Keep your stories apart"</dt>
       <dd>
-        "A certificate repeats what you declared. A clerk compares your form, your enclosures and any carbon copies that were sent to that department, and knows nothing else."
+        "A certificate repeats what you declared. A clerk compares your form, your enclosures and any carbon copies that were sent to that department, and knows nothing else. A contradiction counts only if at least one half is on your form or a valid enclosure. Two carbon copies that disagree only with each other reject nothing."
       </dd>
       <dt>"Mind the fading"</dt>
       <dd>
