@@ -4,7 +4,7 @@ import storage
 import ./rules/advice
 import ./rules/answers { Answer }
 import ./rules/bureaucracy { Desk }
-import ./rules/correspondence { Correspondence, Note, Step }
+import ./rules/correspondence { Correspondence, Note, Step, secrets }
 import ./rules/departments { Department }
 import ./rules/generator { CaseNumber, case_for }
 import ./rules/moves { Move }
@@ -32,8 +32,9 @@ pub live par = @case.par()
 pub live fax = Correspondence(@bureaucracy, @saved.value.steps)
 pub live branch = @fax.branch
 
-pub live notes = @saved.value.old_notes
-  + @fax.notes(@bureaucracy).filter(note => not @saved.value.old_notes.has(note))
+// An old note may have been made when the case had other rules, so only true ones are shown.
+live noted = @saved.value.old_notes + @fax.notes(@bureaucracy)
+pub live notes = secrets(@bureaucracy).filter(note => @noted.has(note))
 
 pub live is_under_way = not @saved.value.steps.is_empty() and not @branch.is_reinstated()
 pub live is_printing = take_step.running

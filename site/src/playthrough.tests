@@ -82,3 +82,41 @@ test "a museum that wins on a Friday keeps the certificates that end that day" w
     == ["Faded, and useless", "1 day left", "1 day left", "3 days left", "5 days left"]
   expect card(tab, :fire) == "1 day left"
 }
+
+// Plays the first line of page two, again and again, until the branch is paid.
+fn follow_page_two(tab: BrowserTab) {
+  for _ in 0..30 {
+    if tab.is_visible("You exist.") { return }
+    press(tab, "Stuck? Ask for page two")
+    make_move(tab, first_advice(tab))
+  }
+
+  panic("page two didn't get the branch paid")
+}
+
+// This was saved when case 5946 had other rules, and Archives insisted on "Three".
+const save_of_older_5946 = """
+  \{"case_number": 5946, "steps": [
+    \{"move": \{"befriend": "archives"}},
+    \{"move": \{"reclassify": "monastery"}},
+    \{"move": \{"send": \{"department": "stationery", "answers": ["last_tuesday"], "enclosures": []}}},
+    \{"page_two": [\{"send": \{"department": "maps", "answers": ["herring"], "enclosures": [0]}}]},
+    \{"move": \{"send": \{"department": "maps", "answers": ["herring"], "enclosures": [0]}}}
+  ], "old_notes": [\{"department": "archives", "answer": "three"}]}
+  """
+
+test "a game saved under a case's older rules can still be won" with test_tabs {
+  set_time_limit(120s)
+  tab = open_tab("/")
+  tab.store(:local, "kindly-resend-page-two", save_of_older_5946)
+  expect tab.is_visible("Case 5946") and date(tab) == "Day 6, Monday"
+  follow_page_two(tab)
+}
+
+test "a note that was made under a case's older rules isn't pencilled on its form" with test_tabs {
+  tab = open_tab("/")
+  tab.store(:local, "kindly-resend-page-two", save_of_older_5946)
+  tab.click("Archives")
+  expect tab.texts(css(".boxes ~ .pencil"))
+    == ["They insist on “None living”.", "As a monastery, we must say “Contemplation”."]
+}

@@ -199,7 +199,7 @@ pub fn Correspondence.notes(self, bureaucracy: Bureaucracy) -> List<Note> {
   secrets(bureaucracy).filter(note => @sheets.any(sheet => reveals(sheet.letter, note)))
 }
 
-fn secrets(bureaucracy: Bureaucracy) -> List<Note> {
+pub fn secrets(bureaucracy: Bureaucracy) -> List<Note> {
   claim every note: Note { result.has(note) == is_insisted_on(bureaucracy, note) }
 
   bureaucracy.desks.flat_map(desk => desk.insists_on()
