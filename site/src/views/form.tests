@@ -1,5 +1,5 @@
 import test_tabs { BrowserTab, css, open_tab }
-import ../helpers { date, objections, send }
+import ../helpers { date, get_as_far_as_drains, newest_certificate, objections, press, send }
 import ../rules/answers { Topic }
 
 with test_tabs
@@ -59,6 +59,56 @@ test "a restart in another tab clears this tab's forms too" {
   other.click("New case")
   other.click("Restart case 1, keeping my notes")
   expect tab.is_checked("Three")
+}
+
+// On day 4, Drains rejects a form for its answer. It encloses No. 1, though No. 2 is newer.
+fn be_rejected_with_the_older_one(tab: BrowserTab) {
+  get_as_far_as_drains(tab)
+  send(tab, "Fire", ["Swindon", "None living"])
+  send(tab, "Drains", ["Swindon", "Paperclips", "Enclose No. 1"])
+  expect objections(tab).first() == "Whereabouts must be declared as “At sea”."
+}
+
+test "a chosen certificate stays chosen after a rejection, but not after an approval" {
+  tab = open_tab("/")
+  be_rejected_with_the_older_one(tab)
+  expect tab.is_checked("Enclose No. 1")
+  tab.reload()
+  tab.click("Drains")
+  expect tab.is_checked("Enclose No. 1")
+  send(tab, "Drains", ["At sea"])
+  expect newest_certificate(tab) == ["Certificate No. 3", "Valid for 6 days, through day 11"]
+  expect tab.is_checked("Enclose No. 2")
+}
+
+test "a chosen certificate stays chosen until it fades" {
+  tab = open_tab("/")
+  be_rejected_with_the_older_one(tab)
+  for _ in 0..3 { press(tab, "Wait a day") }
+
+  expect date(tab) == "Day 8, Wednesday" and tab.is_checked("Enclose No. 1")
+  press(tab, "Wait a day")
+  expect date(tab) == "Day 9, Thursday" and tab.is_checked("Enclose No. 2")
+}
+
+test "choosing to enclose nothing stands after the rejection that it earns" {
+  tab = open_tab("/")
+  get_as_far_as_drains(tab)
+  send(tab, "Drains", ["At sea", "Paperclips", "Enclose nothing from Fire"])
+  expect objections(tab) == ["No valid Notice of No Fire from Fire was enclosed."]
+  expect tab.is_checked("Enclose nothing from Fire")
+}
+
+test "a box that's chosen while it's ticked already doesn't give way to a newer certificate" {
+  tab = open_tab("/")
+  get_as_far_as_drains(tab)
+  tab.click("Drains")
+  expect tab.is_checked("Enclose No. 1")
+  is_chosen = each(true, false)
+  send(tab, "Drains", if is_chosen { ["Swindon", "Enclose No. 1"] } else { ["Swindon"] })
+  send(tab, "Fire", ["Swindon"])
+  tab.click("Drains")
+  expect tab.is_checked(if is_chosen { "Enclose No. 1" } else { "Enclose No. 2" })
 }
 
 // How often each answer is named on the whole screen.
