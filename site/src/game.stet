@@ -86,9 +86,10 @@ fn start(game: Saved) {
 action take_step(step: Step) {
   skip if running
 
+  (rules, before) = (@bureaucracy, @branch)
   is_taken = change_shown_game(it => {
     it.steps.push(step)
-    if step is :move(:send(form)) { it.paperwork.clear_enclosures(form.department) }
+    if step is :move(move) { it.paperwork.carry_over(rules, before, move) }
   })
 
   if not is_taken { return }

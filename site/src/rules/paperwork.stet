@@ -2,9 +2,11 @@
 import json { Json }
 import ./answers { Answer, Topic }
 import ./branch { Branch, Form }
-import ./bureaucracy { Desk }
+import ./bureaucracy { Bureaucracy, Desk }
 import ./departments { Department }
-import ./regulations { is_usable }
+import ./moves { Move }
+import ./regulations { is_in_order, is_usable, really_fails }
+import ./review { Objection }
 
 // Only what the player has chosen is kept. An enclosure of none means "send nothing".
 pub type Paperwork {
@@ -40,15 +42,41 @@ pub fn Paperwork.enclose(edit self, reader: Department, issuer: Department, seri
   @enclosures[(reader, issuer)] = serial
 }
 
-// After a form has gone, the next one starts with the newest certificates again.
-pub fn Paperwork.clear_enclosures(edit self, reader: Department) {
+// Leaves the forms as they should be once `branch` has made this move. After an approval, that
+// department's next form starts with the newest certificates again.
+pub fn Paperwork.carry_over(edit self, bureaucracy: Bureaucracy, branch: Branch, move: Move) {
   claim every box: (Department, Department) {
-    @enclosures.get(box) == if box.0 == reader { none } else { (old @enclosures).get(box) }
+    @enclosures.get(box)
+      == if is_approved_by(box.0, bureaucracy, branch, move) {
+        none
+      } else {
+        (old @enclosures).get(box)
+      }
   }
 
   claim identical(@answers, old @answers)
 
-  @enclosures.retain((key, _) => key.0 != reader)
+  // A rejection changes nothing that the player has filled in.
+  claim if move is :send(form) and bureaucracy.desk(form.department) is some(desk) {
+    every reason: Objection {
+      if really_fails(desk, branch, form, reason) { identical(self, old self) }
+    }
+  }
+
+  :send(form) = move else return
+  @enclosures.retain((key, _) => key.0 != form.department)
+}
+
+spec fn is_approved_by(
+  reader: Department,
+  bureaucracy: Bureaucracy,
+  branch: Branch,
+  move: Move,
+) -> Bool {
+  move is :send(form)
+    and form.department == reader
+    and bureaucracy.desk(reader) is some(desk)
+    and is_in_order(desk, branch, form)
 }
 
 // A box that hasn't been touched holds the branch's oath, or else the truth.

@@ -30,7 +30,8 @@ test "a choice belongs to one department's form" {
   paperwork.declare(:fire, :migratory)
   paperwork.declare(:census, :underground)
   paperwork.enclose(:fire, :maps, none)
-  paperwork.clear_enclosures(:census)
+  bureaucracy = Bureaucracy { desks: [fire, Desk { department: :census }] }
+  paperwork.carry_over(bureaucracy, holder, :send(Form { department: :census }))
   expect paperwork.form(holder, fire) == Form { department: :fire, answers: [:swindon, :migratory] }
 }
 
