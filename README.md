@@ -29,7 +29,8 @@ Where the brief is silent:
 - A declaration reaches a department on the form, on an enclosed certificate, or on a carbon copy. A copy fades with its certificate, and doesn't count as an approval. A rejected form isn't kept.
 - A contradiction counts only if at least one half is on the form or a valid enclosure. The other may be there too, or on a valid carbon copy. Two copies that disagree only with each other reject nothing, and are never the contradiction that's named. Page two goes by the same rule.
 - A rejection lists every unmet requirement, but only one contradiction.
-- A form keeps its answers once it's been faxed, but its enclosures go back to the newest that are needed.
+- A form keeps its answers once it's been faxed, and a rejection changes nothing that you've filled in.
+- A chosen enclosure, or "Enclose nothing", stands through other moves, a reload and newer certificates, until you change it or that department approves a form. Clicking a box that's ticked already chooses it. After an approval, or once the chosen certificate has faded, the box holds the newest that's needed, as an untouched one does.
 - An answer that a department insists on is secret until a rejection or its clerk reveals it. Restarting a case keeps those notes. Page two may tell you to give that answer while it's still secret, but doesn't say that it's insisted on.
 - A friend who loses the copy, or uses darker ink, does so only for new certificates.
 - You have one friend and one classification at a time. Anything but an office must give one fixed answer, and loses one weekday, though not the day on which it's accepted.
@@ -46,7 +47,7 @@ Most of the claims are in site/src/rules, where regulations.stet and history.ste
 
 - **Rejections are honest and complete.** Each reason is a requirement that applied to you that day and that your form failed. Every such requirement is listed, except that of several contradictions just one is. A form that fails none is approved, and only Payroll's approval reinstates you.
 - **A rejection stays true of its day.** Each one on the fax is dated the day that its form was sent, and has that day's reasons. A move adds its own reply, and alters no earlier sheet. Given that date, the day on which a certificate is said to have run out is right. Passing it that date, and the English, are only tested.
-- **You fax what you chose.** A form has the answers that you picked for that department, and the enclosures that you've picked since you last faxed it, while they're valid. Changing one box changes no other. It never encloses a faded certificate. Wiring the boxes to those choices, saving them, and what an untouched box holds, are only tested.
+- **You fax what you chose.** A form has the answers that you picked for that department, and the enclosures that you've picked since it last approved a form, while they're valid. Changing one box changes no other, and a rejection changes none of your choices. It never encloses a faded certificate. Wiring the boxes and the moves to those choices, saving them, and what an untouched box holds, are only tested.
 - **Certificates last as stated.** A clerk accepts one on each of its stated days and on no other. It states the department's usual days, or three more from a friend with extra ink, and no move alters or withdraws it.
 - **Ink looks faded exactly when no days are left.** It's then at most a fifth as strong as full ink, and otherwise at least half. It's full until its first day is over. Drawing it at that strength is only tested.
 - **Clerks know only what reached them, and blame you only for what you sent.** One half of a contradiction was on that very form or a valid enclosure. The other was too, or was on a valid carbon copy sent to that department. No form is approved with such a contradiction.

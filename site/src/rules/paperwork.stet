@@ -6,7 +6,7 @@ import ./bureaucracy { Bureaucracy, Desk }
 import ./departments { Department }
 import ./moves { Move }
 import ./regulations { is_in_order, is_usable, really_fails }
-import ./review { Objection }
+import ./review { Objection, objections }
 
 // Only what the player has chosen is kept. An enclosure of none means "send nothing".
 pub type Paperwork {
@@ -64,7 +64,10 @@ pub fn Paperwork.carry_over(edit self, bureaucracy: Bureaucracy, branch: Branch,
   }
 
   :send(form) = move else return
-  @enclosures.retain((key, _) => key.0 != form.department)
+  desk = bureaucracy.desk(form.department) else return
+  if objections(desk, branch, form).is_empty() {
+    @enclosures.retain((key, _) => key.0 != form.department)
+  }
 }
 
 spec fn is_approved_by(

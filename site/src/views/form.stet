@@ -82,6 +82,11 @@ view Enclosure(desk: Desk, rule: Rule, issuer: Department) {
   live chosen = game.paperwork.enclosure(game.branch, desk, issuer)
   live is_excused = game.branch.is_excused(desk, rule)
 
+  // A click on the box that's ticked already is a choice too, though the browser reports no change.
+  fn confirm(choice: Int?) {
+    if choice == @chosen { game.enclose(desk.department, issuer, choice) }
+  }
+
   <fieldset class="enclosure from-{issuer.name}">
     <legend class.struck={@is_excused}>"{issuer.certificate}, from {issuer.label}"</legend>
     if @is_excused {
@@ -99,6 +104,7 @@ view Enclosure(desk: Desk, rule: Rule, issuer: Department) {
           aria-describedby="slip-{serial}"
           checked={@chosen == serial}
           on.change={game.enclose(desk.department, issuer, serial)}
+          on.click={confirm(serial)}
         />
         <span id="slip-{serial}">
           <b>"{wording.number(serial)}, through day {certificate.last_day()}. "</b>
@@ -114,6 +120,7 @@ view Enclosure(desk: Desk, rule: Rule, issuer: Department) {
           aria-label="Enclose nothing from {issuer.label}"
           checked={@chosen is none}
           on.change={game.enclose(desk.department, issuer, none)}
+          on.click={confirm(none)}
         />
         "Enclose nothing"
       </label>

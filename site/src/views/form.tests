@@ -111,6 +111,17 @@ test "a box that's chosen while it's ticked already doesn't give way to a newer 
   expect tab.is_checked(if is_chosen { "Enclose No. 1" } else { "Enclose No. 2" })
 }
 
+test "an enclosure can be chosen with the arrow keys" {
+  tab = open_tab("/")
+  get_as_far_as_drains(tab)
+  tab.click("Drains")
+  tab.press_in("Enclose No. 1", "down")
+  expect tab.is_checked("Enclose nothing from Fire")
+  tab.reload()
+  tab.click("Drains")
+  expect tab.is_checked("Enclose nothing from Fire")
+}
+
 // How often each answer is named on the whole screen.
 fn mentions(tab: BrowserTab, topic: Topic) -> List<Int> {
   screen = tab.texts(css("body")).join("")
