@@ -1,7 +1,7 @@
 import test_tabs { BrowserTab, css, open_tab, wait }
 import ../helpers {
-  befriend, card, date, days_on_fax, get_as_far_as_census, ink_on_fax, ink_on_floor, objections,
-  press, send,
+  become, befriend, card, date, days_on_fax, get_as_far_as_census, ink_on_fax, ink_on_floor, load,
+  objections, press, send,
 }
 import ../rules/departments { Department }
 
@@ -19,6 +19,34 @@ test "the first case can be won in the official time" {
   expect not tab.is_visible("Wait a day") and date(tab) == "Day 7, Tuesday"
   tab.reload()
   expect tab.is_visible("You exist.")
+}
+
+// The official procedure in case 4931 becomes an office again, which it has no need to do.
+fn win_case_4931(tab: BrowserTab, becomes_an_office: Bool) {
+  load(tab, 4931, [])
+  become(tab, "a ship")
+  send(tab, "Drains", ["None living"])
+  if becomes_an_office { become(tab, "an office") }
+  send(tab, "Archives", ["Paperclips", "Enclose No. 1"])
+  befriend(tab, "Census", "Mr Tanaka")
+  send(tab, "Census", ["Migratory"])
+  send(tab, "Payroll", ["Migratory", "Enclose No. 2", "Enclose No. 3"])
+}
+
+test "someone who wastes a day as the official procedure does is told only that they matched it" {
+  tab = open_tab("/")
+  win_case_4931(tab, true)
+  expect tab.texts(css("dd"))[..2] == ["8", "8"]
+  expect tab.texts(css(".appraisal"))
+    == ["You matched the official procedure. Head Office finds this suspicious."]
+}
+
+test "the same moves without that day are quicker than the official procedure" {
+  tab = open_tab("/")
+  win_case_4931(tab, false)
+  expect tab.texts(css("dd"))[..2] == ["7", "8"]
+  expect tab.texts(css(".appraisal"))
+    == ["Quicker than the official procedure. There will be an inquiry."]
 }
 
 test "page two gets a player out of a muddle, and the ending counts it" {
