@@ -131,3 +131,17 @@ pub fn appraisal(pay_day: Int, par: Int) -> Str {
 
 expect [6, 7, 8, 14, 15, 28, 29].map(day => appraisal(day, 7).first_bytes(3))
   == ["Qui", "Not", "Mee", "Mee", "Sho", "Sho", "The"]
+
+// The game doesn't know the shortest route, so it can only compare a player with the official one.
+test "an appraisal says truly how the official procedure compares, and calls no game unbeatable" {
+  for par in 1..=30 {
+    for pay_day in 1..=par * 5 {
+      line = appraisal(pay_day, par).lower_ascii()
+      expect line.contains("matched the official procedure") == (pay_day == par)
+      expect line.contains("quicker than the official procedure") == (pay_day < par)
+      for boast in ["wasted", "perfect", "best", "shortest", "quickest", "fastest", "beat"] {
+        expect not line.contains(boast)
+      }
+    }
+  }
+}
