@@ -39,7 +39,7 @@ Where the brief is silent:
 - Page two always has a way on. It keeps to the route that it last gave you, or to the official one if you're on that, unless it finds one that pays sooner. Its route may not be the shortest, and after a muddle it may be to wait until everything has faded and start again. The owner accepts that fresh start.
 - A saved game is replayed by today's rules, so one from an older version may go differently. A note that's no longer true is dropped.
 - All tabs play one game. If a tab has slept through another's changes, its next move or tick only brings it up to date.
-- There's no way to lose. The "official procedure" is the route that came with the case, and may not be the shortest.
+- There's no way to lose. The "official procedure" is the route that came with the case, and needn't be the shortest. The ending says whether you matched or beat it, and nothing in the game may suggest that it can't be beaten.
 
 ## What's proved
 

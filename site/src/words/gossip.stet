@@ -121,7 +121,7 @@ pub fn appraisal(pay_day: Int, par: Int) -> Str {
   }
 
   if pay_day == par {
-    return "Not a day wasted. Head Office finds this suspicious."
+    return "You matched the official procedure. Head Office finds this suspicious."
   }
 
   if pay_day <= par * 2 { return "Meets expectations, of which there were none." }
@@ -130,7 +130,7 @@ pub fn appraisal(pay_day: Int, par: Int) -> Str {
 }
 
 expect [6, 7, 8, 14, 15, 28, 29].map(day => appraisal(day, 7).first_bytes(3))
-  == ["Qui", "Not", "Mee", "Mee", "Sho", "Sho", "The"]
+  == ["Qui", "You", "Mee", "Mee", "Sho", "Sho", "The"]
 
 // The game doesn't know the shortest route, so it can only compare a player with the official one.
 test "an appraisal says truly how the official procedure compares, and calls no game unbeatable" {
