@@ -1,5 +1,6 @@
-import test_tabs { css, open_tab }
-import ../helpers { befriend, send }
+import test_tabs { BoundingBox, BrowserTab, css, open_tab }
+import ../helpers { befriend, load, send }
+import ../rules/generator { CaseNumber }
 
 with test_tabs
 
@@ -41,4 +42,33 @@ test "a card counts down the certificate that will last longest" {
   send(tab, "Fire")
   send(tab, "Fire")
   expect tab.texts(css("#holding-fire")) == ["7 days left"]
+}
+
+// Where a string is drawn in the window, as a small box round each of its points.
+fn string_on_screen(tab: BrowserTab, link: Str) -> List<BoundingBox> {
+  cork = tab.bounding_box(css(".cork"))
+  view_box = tab.attribute(css(".cork > svg"), "viewBox") else panic("no viewBox")
+  scale = cork.width / numbers_in(view_box)[2]
+  points = tab.attribute(css("[data-link='{link}'] polyline"), "points") else panic("no string")
+  numbers_in(points).chunks(2).map(point => BoundingBox {
+    x: cork.x + point[0] * scale - 4.0,
+    y: cork.y + point[1] * scale - 4.0,
+    width: 8.0,
+    height: 8.0,
+  })
+}
+
+fn numbers_in(text: Str) -> List<F64> {
+  text.replace(",", " ").words().list().map(word => word.to_float() else panic("not a number"))
+}
+
+test "the string to Census goes round Stationery's card, on a phone and on a wide screen" {
+  (number, width, link): (CaseNumber, Int, Str) =
+    each((7000, 390, "maps to census"), (8005, 1280, "legal to census"))
+  tab = open_tab("/")
+  tab.resize(width, 800)
+  load(tab, number, [])
+  card = tab.bounding_box("Stationery")
+  string = string_on_screen(tab, link)
+  expect string.size > 20 and string.count(point => point.overlaps(card)) == 0
 }
