@@ -22,3 +22,5 @@ for stride in 1 3; do
 done
 
 check advice.stet 'check_last_fax(CaseNumber(each(4000..9000)))' '=> ok (all 5000 cases)'
+
+check ../views/strings.stet 'check_board(CaseNumber(each(4000..9000)))' '=> ok (all 5000 cases)'

@@ -6,9 +6,7 @@ import ../rules/departments { Department }
 import ../words/wording
 import ./emblems
 import ./ring { Arrow }
-
-const demand_sag = 0.3
-const carbon_sag = 0.75
+import ./strings { Kind, Link }
 
 var is_narrow = false
 
@@ -21,11 +19,12 @@ task follow_window {
 
 live desks = game.bureaucracy.desks
 live layout = if @is_narrow { ring.narrow(@desks.size) } else { ring.wide(@desks.size) }
+live arrows = strings.lay(@layout, strings.links_in(game.bureaucracy))
 
-fn arrow(from: Department, to: Department, sag: F64) -> Arrow? {
-  start = try @desks.find_where(desk => desk.department == from)
-  end = try @desks.find_where(desk => desk.department == to)
-  @layout.arrow(start, end, sag)
+fn arrow(issuer: Department, reader: Department, kind: Kind) -> Arrow? {
+  from = try @desks.find_where(desk => desk.department == issuer)
+  to = try @desks.find_where(desk => desk.department == reader)
+  @arrows.get(Link { from, to, kind })
 }
 
 pub view Board(selected: Department, on.select: Department) {
@@ -70,7 +69,7 @@ pub view Board(selected: Department, on.select: Department) {
 
 view Demand(desk: Desk, rule: Rule, is_lit: Bool) {
   :approval(issuer) = rule.demand else return
-  line = arrow(issuer, desk.department, demand_sag) else return
+  line = arrow(issuer, desk.department, strings.kind_of(desk, rule)) else return
 
   <g
     class="demand"
@@ -85,7 +84,7 @@ view Demand(desk: Desk, rule: Rule, is_lit: Bool) {
 // These are drawn after all of the string, so that none is covered.
 view WaiverBadge(desk: Desk, rule: Rule) {
   :approval(issuer) = rule.demand else return
-  line = arrow(issuer, desk.department, demand_sag) else return
+  line = arrow(issuer, desk.department, :waivable) else return
   emblem = rule.exempts.map(it => emblems.of_classification(it)) else icons.heart
 
   <g
@@ -100,7 +99,7 @@ view WaiverBadge(desk: Desk, rule: Rule) {
 
 view CarbonCopy(desk: Desk) {
   reader = desk.copies_to else return
-  line = arrow(desk.department, reader, carbon_sag) else return
+  line = arrow(desk.department, reader, :carbon) else return
 
   <g
     class="carbon"

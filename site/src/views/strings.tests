@@ -1,0 +1,106 @@
+// These measure what's drawn for themselves, and take only the cards' places from the code.
+import ../rules/generator { CaseNumber, case_for }
+import ./ring { Point, narrow, wide }
+
+// How far a card's tilt, pin and heart, or its frame when it's selected, can stick out.
+const trimmings = 11.0
+
+// To the outside of its rim.
+const badge_radius = 12.75
+
+const arrowhead_length = 11.0
+const arrowhead_half_width = 5.5
+
+fn apart(one: Point, other: Point) -> F64 { (one.x - other.x).hypot(one.y - other.y) }
+
+// This is 0 under the card.
+fn from_card(board: Ring, card: Int, point: Point) -> F64 {
+  middle = board.place(card)
+  across = (point.x - middle.x).abs() - board.card_width / 2.0
+  down = (point.y - middle.y).abs() - board.card_height / 2.0
+  max(across, 0.0).hypot(max(down, 0.0))
+}
+
+fn from_edge(board: Ring, point: Point) -> F64 {
+  min(min(point.x, board.width - point.x), min(point.y, board.height - point.y))
+}
+
+// The string from end to end, at points no more than one unit apart.
+fn course(arrow: Arrow) -> List<Point> {
+  var points = List<Point>()
+  for at in 1..arrow.points.size {
+    (a, b) = (arrow.points[at - 1], arrow.points[at])
+    steps = apart(a, b).ceil().to_int() else panic("not a number")
+    for step in 0..steps {
+      share = F64(step) / F64(steps)
+      points.push(Point { x: a.x + (b.x - a.x) * share, y: a.y + (b.y - a.y) * share })
+    }
+  }
+
+  points + [arrow.tip]
+}
+
+fn check_string(board: Ring, link: Link, arrow: Arrow) {
+  points = course(arrow)
+  expect from_card(board, link.from, points[0]) < 10.0
+  expect from_card(board, link.to, arrow.tip) < 10.0
+  expect points.all(point => from_edge(board, point) > arrowhead_half_width)
+  for card in 0..board.count {
+    room = if card == link.from or card == link.to { 0.0 } else { trimmings }
+    expect points.all(point => from_card(board, card, point) > room)
+  }
+}
+
+fn check_badge(board: Ring, link: Link, arrows: Map<Link, Arrow>) {
+  arrow = arrows.get(link) else panic("no string")
+  badge = arrow.badge
+  expect course(arrow).any(point => apart(point, badge) < 1.0)
+  expect apart(badge, arrow.tip) > badge_radius + arrowhead_length
+  expect from_edge(board, badge) > badge_radius
+  for card in 0..board.count { expect from_card(board, card, badge) > badge_radius + 8.0 }
+
+  for other_link, other in arrows {
+    if other_link == link { continue }
+    expect course(other).all(point => apart(point, badge) > badge_radius + arrowhead_half_width)
+    expect other_link.kind != :waivable or apart(other.badge, badge) > 2.0 * badge_radius
+  }
+}
+
+test "a string between any two cards is in view from end to end, and clear of the other cards" {
+  count = each(4..=8)
+  board = each(wide(count), narrow(count))
+  for from in 0..count {
+    for to in 0..count {
+      if from == to { continue }
+      for kind in Kind.all {
+        link = Link { from, to, kind }
+        check_string(board, link, lay(board, [link]).get(link) else panic("no string"))
+      }
+    }
+  }
+}
+
+// slow/every_case.sh runs this on every number.
+fn check_board(number: CaseNumber) {
+  bureaucracy = case_for(number).bureaucracy
+  links = links_in(bureaucracy)
+  for board in [wide(bureaucracy.desks.size), narrow(bureaucracy.desks.size)] {
+    arrows = lay(board, links)
+    expect arrows.size == links.size
+    for link, arrow in arrows {
+      check_string(board, link, arrow)
+      if link.kind == :waivable { check_badge(board, link, arrows) }
+    }
+  }
+}
+
+test "a case's strings are clear of its cards, and each badge is in full view on just its own" (
+  number: CaseNumber,
+) {
+  set_time_limit(120s)
+  check_board(number)
+}
+
+test "so are those of the first case, and of the two that were reported" {
+  check_board(each(1, 7000, 8005))
+}
