@@ -38,6 +38,7 @@ Where the brief is silent:
 - A rejection goes on saying what was true on its own day.
 - Page two always has a way on. It keeps to the route that it last gave you, or to the official one if you're on that, unless it finds one that pays sooner. Its route may not be the shortest, and after a muddle it may be to wait until everything has faded and start again. The owner accepts that fresh start.
 - A saved game is replayed by today's rules, so one from an older version may go differently. A note that's no longer true is dropped.
+- On the pinboard, in both layouts, a string stays clear of every card but its own two. Its badge is in full view, and no other string touches that.
 - All tabs play one game. If a tab has slept through another's changes, its next move or tick only brings it up to date.
 - There's no way to lose. The "official procedure" is the route that came with the case, and needn't be the shortest. The ending says whether you matched or beat it, and nothing in the game may suggest that it can't be beaten.
 
@@ -60,6 +61,7 @@ Most of the claims are in site/src/rules, where regulations.stet and history.ste
 ## What's only tested
 
 - Each of the 5,000 generated cases is found within 1,000 drafts. Each has circular demands, a contradiction, and a route that uses a friend and a classification, and has the rules and route that are pinned for it. The tests try 50 of them, and slow/every_case.sh tries them all.
+- No string passes under a card that it doesn't join, each badge is in full view on just its own string, and no two strings run together. The board checks this as it lays each string, and would panic if it found no room. The tests measure it again for every pair of cards, and in cases drawn at random, and slow/every_case.sh does so in every case. Four cases are measured in the page, at four widths.
 - The page has a control for each move in a route. Case 1 and five generated cases are played to the end through the page.
 - Each line of page two can be followed with the page's controls, and none is rejected. That's tried after random play in cases drawn at random. slow/every_case.sh follows it from day 1 in every case, asking after each move and after every three, and case 8435 is won that way through the page.
 - If any fax would win today, page two says to send one. That's compared with a model that tries every way to fill in a form, in cases drawn at random, and in all of them by slow/every_case.sh.

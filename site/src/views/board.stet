@@ -84,13 +84,13 @@ view Demand(desk: Desk, rule: Rule, is_lit: Bool) {
 // These are drawn after all of the string, so that none is covered.
 view WaiverBadge(desk: Desk, rule: Rule) {
   :approval(issuer) = rule.demand else return
-  line = arrow(issuer, desk.department, :waivable) else return
+  badge = arrow(issuer, desk.department, :waivable)?.badge else return
   emblem = rule.exempts.map(it => emblems.of_classification(it)) else icons.heart
 
   <g
     class="waiver"
     class.waived={game.branch.is_excused(desk, rule)}
-    transform="translate({line.badge.x} {line.badge.y})"
+    transform="translate({badge.x} {badge.y})"
   >
     <circle r="12"/>
     <g transform="translate(-8 -8)"><Icon name={emblem} width="16" height="16"/></g>

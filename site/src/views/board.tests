@@ -1,6 +1,6 @@
-import test_tabs { BoundingBox, BrowserTab, css, open_tab }
+import test_tabs { BoundingBox, BrowserTab, css, open_tab, wait }
 import ../helpers { befriend, load, send }
-import ../rules/generator { CaseNumber }
+import ../rules/generator { CaseNumber, case_for }
 
 with test_tabs
 
@@ -71,4 +71,35 @@ test "the string to Census goes round Stationery's card, on a phone and on a wid
   card = tab.bounding_box("Stationery")
   string = string_on_screen(tab, link)
   expect string.size > 20 and string.count(point => point.overlaps(card)) == 0
+}
+
+test "as drawn, no string touches another's card or badge, and no card covers a badge" {
+  set_time_limit(120s)
+  number: CaseNumber = each(1, 7000, 8005, 8483)
+  bureaucracy = case_for(number).bureaucracy
+  tab = open_tab("/")
+  load(tab, number, [])
+  for width in [320, 390, 760, 1280] {
+    tab.resize(width, 800)
+    wait(1s)
+    cards = tab.bounding_boxes(css(".index-card"))
+    badges = tab.bounding_boxes(css(".waiver circle"))
+    expect not badges.any(badge => cards.any(card => card.overlaps(badge)))
+    for link in strings.links_in(bureaucracy) {
+      (from, to) = (bureaucracy.desks[link.from].department, bureaucracy.desks[link.to].department)
+      string = string_on_screen(tab, "{from.name} to {to.name}")
+      for at, card in cards {
+        if at != link.from and at != link.to { expect not string.any(it => it.overlaps(card)) }
+      }
+
+      worn = badges.count(badge => string.any(it => is_under(it, badge)))
+      expect worn == if link.kind == :waivable { 1 } else { 0 }
+    }
+  }
+}
+
+fn is_under(point: BoundingBox, badge: BoundingBox) -> Bool {
+  across = point.x + point.width / 2.0 - badge.x - badge.width / 2.0
+  down = point.y + point.height / 2.0 - badge.y - badge.height / 2.0
+  across.hypot(down) < badge.width / 2.0 + 2.0
 }

@@ -25,38 +25,48 @@ pub fn Ring.place(self, index: Int) -> Point {
   }
 }
 
-// A badge goes near the tip, since that's the department whose rule it's about.
-pub data Arrow { points: List<Point>, tip: Point, degrees: F64, badge: Point }
+pub data Arrow { points: List<Point>, tip: Point, degrees: F64, badge: Point? = none }
+
+// `bend` pulls the middle of an arrow to its right, and `shift` moves all of it that way.
+pub data Detour { bend: F64 = 0.0, shift: F64 = 0.0 }
 
 const samples = 80
 
-// An arrow sags toward the middle of the board, to miss other cards, and keeps to one side, to miss
-// any arrow that comes the other way.
-pub fn Ring.arrow(self, from: Int, to: Int, sag: F64) -> Arrow {
+// An arrow sags toward the middle of the board, and keeps to one side, to miss any arrow that comes
+// the other way.
+pub fn Ring.arrow(self, from: Int, to: Int, sag: F64, detour: Detour) -> Arrow {
   (start, end) = (@place(from), @place(to))
   (dx, dy) = (end.x - start.x, end.y - start.y)
-  offset = 5.0 + 14.0 * sag
   length = distance(start, end)
   control = between(between(start, end, 0.5), Point { x: @width / 2.0, y: @height / 2.0 }, sag)
   curve = List.filled_by(samples + 1, i => {
     share = F64(i) / F64(samples)
     point = between(between(start, control, share), between(control, end, share), share)
+    offset = 5.0 + 14.0 * sag + detour.shift + 4.0 * share * (1.0 - share) * detour.bend
     Point { x: point.x - dy * offset / length, y: point.y + dx * offset / length }
   })
 
   points = curve.filter(point => not @covers(start, point) and not @covers(end, point))
   (before, tip) = (points[points.size - 2], points[points.size - 1])
   degrees = (tip.y - before.y).atan2(tip.x - before.x) * 360.0 / tau
-  badge = points.last_where(point => distance(point, tip) > 30.0) else points[points.size / 2]
-  Arrow { points, tip, degrees, badge }
+  Arrow { points, tip, degrees }
 }
 
-fn Ring.covers(self, card: Point, point: Point) -> Bool {
-  (point.x - card.x).abs() < @card_width / 2.0 + 2.0
-    and (point.y - card.y).abs() < @card_height / 2.0 + 2.0
+pub fn Ring.covers(self, card: Point, point: Point, margin: F64 = 2.0) -> Bool {
+  (point.x - card.x).abs() < @card_width / 2.0 + margin
+    and (point.y - card.y).abs() < @card_height / 2.0 + margin
 }
 
-fn distance(one: Point, other: Point) -> F64 { (one.x - other.x).hypot(one.y - other.y) }
+pub fn Ring.holds(self, point: Point, margin: F64) -> Bool {
+  margin < point.x < @width - margin and margin < point.y < @height - margin
+}
+
+pub fn is_near(one: Point, other: Point, reach: F64) -> Bool {
+  (dx, dy) = (one.x - other.x, one.y - other.y)
+  dx * dx + dy * dy < reach * reach
+}
+
+pub fn distance(one: Point, other: Point) -> F64 { (one.x - other.x).hypot(one.y - other.y) }
 
 fn between(start: Point, end: Point, share: F64) -> Point {
   Point { x: start.x + (end.x - start.x) * share, y: start.y + (end.y - start.y) * share }
@@ -104,7 +114,7 @@ test "cards don't touch, and an arrow runs from the edge of one to the edge of t
           (one, other) = (ring.place(from), ring.place(to))
           expect (one.x - other.x).abs() > ring.card_width + 8.0
             or (one.y - other.y).abs() > ring.card_height + 8.0
-          arrow = ring.arrow(from, to, 0.3)
+          arrow = ring.arrow(from, to, 0.3, Detour {})
           expect padded.covers(ring.place(from), arrow.points[0])
           expect padded.covers(ring.place(to), arrow.tip)
         }

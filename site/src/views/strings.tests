@@ -53,7 +53,7 @@ fn check_string(board: Ring, link: Link, arrow: Arrow) {
 
 fn check_badge(board: Ring, link: Link, arrows: Map<Link, Arrow>) {
   arrow = arrows.get(link) else panic("no string")
-  badge = arrow.badge
+  badge = arrow.badge else panic("no badge")
   expect course(arrow).any(point => apart(point, badge) < 1.0)
   expect apart(badge, arrow.tip) > badge_radius + arrowhead_length
   expect from_edge(board, badge) > badge_radius
@@ -62,8 +62,16 @@ fn check_badge(board: Ring, link: Link, arrows: Map<Link, Arrow>) {
   for other_link, other in arrows {
     if other_link == link { continue }
     expect course(other).all(point => apart(point, badge) > badge_radius + arrowhead_half_width)
-    expect other_link.kind != :waivable or apart(other.badge, badge) > 2.0 * badge_radius
+    if other.badge is some(it) { expect apart(it, badge) > 2.0 * badge_radius }
   }
+}
+
+// Two strings may cross, but mustn't run together so far that they look like one.
+fn check_apart(one: Arrow, other: Arrow) {
+  points = course(other)
+  shared = course(one)
+    .count(point => points.any(it => (point.x - it.x).abs() < 3.0 and apart(point, it) < 3.0))
+  expect shared < 40
 }
 
 test "a string between any two cards is in view from end to end, and clear of the other cards" {
@@ -90,6 +98,9 @@ fn check_board(number: CaseNumber) {
     for link, arrow in arrows {
       check_string(board, link, arrow)
       if link.kind == :waivable { check_badge(board, link, arrows) }
+      for other_link, other in arrows {
+        if other_link != link { check_apart(arrow, other) }
+      }
     }
   }
 }
@@ -101,6 +112,6 @@ test "a case's strings are clear of its cards, and each badge is in full view on
   check_board(number)
 }
 
-test "so are those of the first case, and of the two that were reported" {
-  check_board(each(1, 7000, 8005))
+test "so are those of the first case, the two that were reported, and the most crowded" {
+  check_board(each(1, 7000, 8005, 8483))
 }
