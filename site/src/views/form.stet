@@ -58,7 +58,7 @@ view Question(desk: Desk, topic: Topic) {
             checked={answer == @chosen}
             on.change={game.declare(desk.department, answer)}
           />
-          {answer.label}
+          <span>{answer.label}</span>
         </label>
       }
     </div>

@@ -142,3 +142,20 @@ test "until it's revealed, an insisted answer is named no more than the others" 
   send(tab, "Census", ["Migratory"])
   expect mentions(tab, :staff) == [1, 3, 2]
 }
+
+test "every answer has room in its box, whatever the window's width" {
+  set_time_limit(120s)
+  tab = open_tab("/")
+  tab.resize(each(1280, 320, 390, 760, 1100, 1920), 800)
+
+  // Between them, these ask about every topic.
+  for department in ["Registry", "Maps", "Census"] {
+    tab.click(department)
+    words = tab.bounding_boxes(css(".boxes span"))
+    for at, box in tab.bounding_boxes(css(".boxes label")) {
+      expect box.x + box.width - words[at].x - words[at].width >= 6.0
+    }
+
+    expect not tab.overflows_horizontally(css(".boxes"))
+  }
+}
