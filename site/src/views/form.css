@@ -26,8 +26,8 @@ legend { margin: 0 0 3px; padding: 0; font-size: 13px; font-weight: 700 }
 label { display: flex; align-items: center; gap: 6px; margin: 0; font: 13px/1.2 var(--font-sans); cursor: pointer }
 input { flex: none; margin: 0 }
 
-.boxes { display: flex; gap: 4px }
-.boxes label { flex: auto; min-height: 34px; padding: 3px 6px; border: 1px solid #c9c0aa; border-radius: 3px }
+.boxes { display: flex; flex-wrap: wrap; gap: 4px }
+.boxes label { flex: auto; min-height: 34px; padding: 3px 8px 3px 6px; border: 1px solid #c9c0aa; border-radius: 3px }
 .boxes label:hover { background: #f3eddc }
 .boxes label:has(:checked) { border-color: var(--ink); background: #fbf0c4 }
 
