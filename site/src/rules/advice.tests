@@ -2,6 +2,7 @@ import random
 import ../helpers { aimless_move, forms_in_order, is_offered }
 import ./correspondence { Step }
 import ./generator { CaseNumber, case_for }
+import ./options { Options }
 
 // Legal moves at random leave awkward certificates and carbon copies all over the building.
 fn wander(case: Case, seed: Int) -> List<Move> {
@@ -149,4 +150,23 @@ test "a save that has only the legible lines of page two still gets a whole rout
   old_save = [Step.page_two([:wait, :wait, :wait]), :move(:wait)]
   fax = Correspondence(case.bureaucracy, old_save)
   expect replay(case.bureaucracy, fax.moves + page_two(case, fax)).is_reinstated()
+}
+
+test "page two may fax a department whose carbon copies disagree only with each other" {
+  case = case_for(4253)
+  to_fire = Move.send(Form { department: :fire, answers: [:at_sea, :none_living] })
+  to_drains = Form { department: :drains, answers: [:at_sea, :contemplation], enclosures: [0] }
+  made: List<Move> = [
+    :befriend(:fire),
+    to_fire,
+    :send(to_drains),
+    :send(Form { ..to_drains, answers: [:at_sea, :paperclips] }),
+  ]
+  expect Options(case.bureaucracy)
+    .moves(case.bureaucracy, replay(case.bureaucracy, made))
+    .has(to_fire)
+
+  // An older save has this fax as a rejection, and later forms count their enclosures without it.
+  to_payroll = Form { department: :payroll, answers: [:at_sea, :migratory], enclosures: [3, 1] }
+  _ = follow(case, made + [to_fire, :send(to_payroll)], 1)
 }
