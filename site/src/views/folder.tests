@@ -100,7 +100,7 @@ test "of two certificates, the clerk reads the one that's chosen" {
   expect objections(tab)[1..] == [
     "Staff is “Migratory” on this form, but “Three” on the enclosed Notice of No Fire of day 2.",
   ]
-  expect tab.is_checked("Enclose No. 2")
+  expect tab.is_checked("Enclose No. 1")
   send(tab, "Payroll", ["Enclose nothing from Fire"])
   expect objections(tab)[1..] == ["No valid Notice of No Fire from Fire was enclosed."]
 }
