@@ -14,6 +14,8 @@ Get a Payslip out of Payroll in as few days as you can. Choose a department on t
 
 Case 1 is written by hand. Cases 4000 to 8999 are generated, and the first digit is the number of departments. A number always gives the same case, so you can pass one to a friend. The game is saved in your browser, half-filled forms and all.
 
+For a longer game, "New case" offers a career: five cases on one tin of biscuits, which the unpaid staff eat as the days go by. If it runs out, they go home.
+
 ## The rules
 
 From the brief:
@@ -40,7 +42,21 @@ Where the brief is silent:
 - A saved game is replayed by today's rules, so one from an older version may go differently. A note that's no longer true is dropped.
 - On the pinboard, in both layouts, a string stays clear of every card but its own two. Its badge is in full view, and no other string touches that.
 - All tabs play one game. If a tab has slept through another's changes, its next move or tick only brings it up to date.
-- There's no way to lose. The "official procedure" is the route that came with the case, and needn't be the shortest. The ending says whether you matched or beat it, and nothing in the game may suggest that it can't be beaten.
+- A single case has no tin, and no way to lose. The "official procedure" is the route that came with the case, and needn't be the shortest. The ending says whether you matched or beat it, and nothing in the game may suggest that it can't be beaten.
+- At 1280 by 720 the whole pinboard and its legend are in view. The picture of the room shrinks to make way for it.
+
+In a career:
+
+- Careers are numbered 0 to 999. Career 253 is cases 4253, 5253, 6253, 7253 and 8253, in that order, and each starts from day 1 with no notes. Every career can be won.
+- Head Office sends 20 biscuits as each case opens, and leftovers carry on. Every day that's used or lost eats one, including the day of the winning fax.
+- The tin holds exactly what was sent less what was eaten, and never less than nothing. No restart, reload, other tab or single case puts a biscuit back, or eats one twice.
+- Page two costs 4, and needs 5 in the tin. Its advice takes no account of the tin. Its sheet says what its whole route would eat from that day, not counting the 4.
+- A restart keeps your notes, and neither costs nor brings biscuits. A case that's won can't be retried or restarted.
+- A move that empties the tin and doesn't get you paid loses the career. Its reply is printed and the date moves on. Winning on the last biscuit counts. A career that's over takes no more moves, page twos or restarts.
+- The end lists what was eaten in each case reached. Winning all five scores the biscuits left. "New case" lists each career's best score, highest first and ties by the lower number, and nothing lowers or removes one.
+- Opening a single case puts an unfinished career aside, to be resumed as it stood. Nothing carries from one to the other. A career that's over isn't kept, though its score is.
+- Starting a career shreds an unfinished one, even of the same number, and starting or resuming one shreds a single case. "New case" says which beforehand. It doesn't warn of a single case that's won, or that has no step, note or ticked box.
+- Maureen worries at 5 biscuits or fewer, unless she has just been paid.
 
 ## What's proved
 
