@@ -51,7 +51,9 @@ main {
 .fax { grid-area: fax; min-height: 0 }
 
 .room, .desk { display: grid; grid-auto-rows: max-content; gap: 12px; padding-bottom: 16px; overflow-y: auto; scrollbar-width: thin; scrollbar-color: #fff5 #0000 }
-.room { grid-area: room }
+
+/* The pinboard keeps its size, and the picture gives way to it. */
+.room { grid-area: room; display: flex; flex-direction: column; padding-bottom: 8px }
 .desk { grid-area: desk }
 
 /* On a tablet the fax stays at the side, and the rest scrolls past it. */
@@ -59,7 +61,7 @@ main {
   .game { display: block; height: auto; min-height: 100dvh }
   main { grid-template: "fax room" auto "fax desk" 1fr / 290px minmax(0, 1fr); row-gap: 0 }
   .fax { position: sticky; top: 8px; height: calc(100dvh - 16px) }
-  .room, .desk { overflow: visible }
+  .room, .desk { overflow: visible; padding-bottom: 16px }
 }
 
 /* On a phone everything is in one column, with the fax under the picture. */

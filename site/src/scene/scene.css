@@ -1,5 +1,17 @@
-figure { margin: 0; border-radius: 6px; overflow: hidden; background: var(--paper); box-shadow: 0 4px 12px #0006 }
-svg { display: block; width: 100%; background: #1b1b1b }
+figure {
+  display: flex;
+  flex-direction: column;
+  min-height: 180px;
+  margin: 0;
+  border-radius: 6px;
+  overflow: hidden;
+  background: var(--paper);
+  box-shadow: 0 4px 12px #0006;
+}
+
+/* Where it's short of height, the whole picture is drawn smaller, in the middle of its mount. */
+.mount { flex: 0 1 auto; min-height: 0; aspect-ratio: 800 / 430; container-type: size }
+svg { display: block; height: 100cqh; margin: 0 auto; aspect-ratio: 800 / 430; background: #1b1b1b }
 
 figcaption {
   margin: 0;

@@ -16,22 +16,24 @@ pub view Scene() {
   live is_paid = game.branch.is_reinstated()
 
   <figure>
-    <svg
-      viewBox="0 0 800 430"
-      role="img"
-      aria-label="The branch as {@classification.label}, with a long fax curling across the floor"
-    >
-      <g class="set" class.afloat={@classification == :ship} key={@classification.name}>
-        <Backdrop classification={@classification}/>
-        <Sign words={name_plate(@classification)} is_reinstated={@is_paid}/>
-        <Clive classification={@classification} is_paid={@is_paid}/>
-        <Maureen classification={@classification} is_paid={@is_paid}/>
-        <Desk is_paid={@is_paid}/>
-        <Foreground classification={@classification}/>
-        <FaxMachine is_printing={game.is_printing}/>
-        <Paper/>
-      </g>
-    </svg>
+    <div class="mount">
+      <svg
+        viewBox="0 0 800 430"
+        role="img"
+        aria-label="The branch as {@classification.label}, with a long fax curling across the floor"
+      >
+        <g class="set" class.afloat={@classification == :ship} key={@classification.name}>
+          <Backdrop classification={@classification}/>
+          <Sign words={name_plate(@classification)} is_reinstated={@is_paid}/>
+          <Clive classification={@classification} is_paid={@is_paid}/>
+          <Maureen classification={@classification} is_paid={@is_paid}/>
+          <Desk is_paid={@is_paid}/>
+          <Foreground classification={@classification}/>
+          <FaxMachine is_printing={game.is_printing}/>
+          <Paper/>
+        </g>
+      </svg>
+    </div>
     <figcaption>
       if @is_paid {
         {gossip.last_diary_entry}

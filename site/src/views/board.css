@@ -1,4 +1,5 @@
 .board {
+  flex: none;
   container-type: inline-size;
   border: 6px solid #6b4526;
   border-radius: 6px;

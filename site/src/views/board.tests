@@ -1,5 +1,5 @@
 import test_tabs { BoundingBox, BrowserTab, css, open_tab, wait }
-import ../helpers { befriend, load, send }
+import ../helpers { befriend, check_board_fits, load, send }
 import ../rules/generator { CaseNumber, case_for }
 
 with test_tabs
@@ -102,4 +102,10 @@ fn is_under(point: BoundingBox, badge: BoundingBox) -> Bool {
   across = point.x + point.width / 2.0 - badge.x - badge.width / 2.0
   down = point.y + point.height / 2.0 - badge.y - badge.height / 2.0
   across.hypot(down) < badge.width / 2.0 + 2.0
+}
+
+test "a board of eight fits a window of 1280 by 720 without scrolling" {
+  tab = open_tab("/")
+  load(tab, each(8005, 8253, 8483), [])
+  check_board_fits(tab)
 }
