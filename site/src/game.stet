@@ -1,45 +1,35 @@
 // The page's state. Only what the player chose is saved, since the rest follows from that.
-import json { Json }
 import storage
 import ./rules/advice
 import ./rules/answers { Answer }
 import ./rules/bureaucracy { Desk }
-import ./rules/correspondence { Correspondence, Note, Step, secrets }
+import ./rules/correspondence { Correspondence, Step, secrets }
 import ./rules/departments { Department }
 import ./rules/generator { CaseNumber, case_for }
 import ./rules/moves { Move }
-import ./rules/paperwork { Paperwork }
-
-// `old_notes` has what was learned in earlier tries at the same case.
-data Saved {
-  case_number: CaseNumber = 1,
-  steps: List<Step> = [],
-  old_notes: List<Note> = [],
-  paperwork: Paperwork = Paperwork(),
-}
-
-Saved is Json
+import ./rules/saved { Saved }
 
 // About as long as a sheet takes to come out of the machine.
 const printing_time = 700ms
 
-live saved = storage.slot("kindly-resend-page-two", Saved {})
+live saved = storage.slot("kindly-resend-page-two", Saved())
+live dossier = @saved.value.dossier()
 
-pub live case_number = @saved.value.case_number
+pub live case_number = @dossier.case_number
 live case = case_for(@case_number)
 pub live bureaucracy = @case.bureaucracy
 pub live par = @case.par()
-pub live fax = Correspondence(@bureaucracy, @saved.value.steps)
+pub live fax = Correspondence(@bureaucracy, @dossier.steps)
 pub live branch = @fax.branch
 
 // An old note may have been made when the case had other rules, so only true ones are shown.
-live noted = @saved.value.old_notes + @fax.notes(@bureaucracy)
+live noted = @dossier.old_notes + @fax.notes(@bureaucracy)
 pub live notes = secrets(@bureaucracy).filter(note => @noted.has(note))
 
-pub live is_under_way = not @saved.value.steps.is_empty() and not @branch.is_reinstated()
+pub live is_under_way = not @dossier.steps.is_empty() and not @branch.is_reinstated()
 pub live is_printing = take_step.running
 
-pub live paperwork = @saved.value.paperwork
+pub live paperwork = @dossier.paperwork
 
 // A tab that has been asleep may be showing a game that another has since changed or replaced. What
 // the player did was meant for the one shown, so the tab only catches up, and this returns false.
@@ -53,11 +43,15 @@ fn change_shown_game(change: pure fn(edit Saved)) -> ignorable Bool {
 }
 
 pub fn declare(reader: Department, answer: Answer) {
-  change_shown_game(it => it.paperwork.declare(reader, answer))
+  var forms = @paperwork
+  forms.declare(reader, answer)
+  change_shown_game(it => it.fill_in(forms))
 }
 
 pub fn enclose(reader: Department, issuer: Department, serial: Int?) {
-  change_shown_game(it => it.paperwork.enclose(reader, issuer, serial))
+  var forms = @paperwork
+  forms.enclose(reader, issuer, serial)
+  change_shown_game(it => it.fill_in(forms))
 }
 
 pub fn send_form(desk: Desk) { make_move(:send(@paperwork.form(@branch, desk))) }
@@ -71,15 +65,16 @@ pub fn ask_for_page_two() {
   take_step(:page_two(advice.page_two(@case, @fax)))
 }
 
-pub fn open_case(number: CaseNumber) { start(Saved { case_number: number }) }
+pub fn open_case(number: CaseNumber) { start(it => it.open_case(number)) }
 
 pub fn try_again() {
-  start(Saved { case_number: @case_number, old_notes: @notes })
+  learned = @notes
+  start(it => it.restart(learned))
 }
 
-fn start(game: Saved) {
+fn start(change: pure fn(edit Saved)) {
   take_step.stop()
-  change_shown_game(it => it = game)
+  change_shown_game(change)
 }
 
 // The line is busy while a sheet prints, so a double click doesn't cost two days.
@@ -87,12 +82,7 @@ action take_step(step: Step) {
   skip if running
 
   (rules, before) = (@bureaucracy, @branch)
-  is_taken = change_shown_game(it => {
-    it.steps.push(step)
-    if step is :move(move) { it.paperwork.carry_over(rules, before, move) }
-  })
-
-  if not is_taken { return }
+  if not change_shown_game(it => it.take_step(rules, before, step)) { return }
   Window.scroll("roll", 0, 0)
   Window.scroll_into_view("machine")
   await sleep(printing_time)
