@@ -16,6 +16,8 @@ check generator.stet \
   'size = each(4..9); fingerprint(size, 1000) == ["738e849e", "cbb536b8", "b51dc886", "1d69a280", "ce2f0e8d"][size - 4]' \
   '=> true (all 5 cases)'
 
+check career.stet 'check_winnable(CareerNumber(each(0..1000)))' '=> ok (all 1000 cases)'
+
 # Page two is asked for after every move, and after every three.
 for stride in 1 3; do
   check advice.stet "check_advice(CaseNumber(each(4000..9000)), $stride)" '=> ok (all 5000 cases)'

@@ -52,3 +52,10 @@ pub fn Branch.valid_from(self, issuer: Department) -> List<Int> {
 pub fn Branch.demands_at(self, desk: Desk) -> List<Demand> {
   desk.rules.filter(rule => not @is_excused(desk, rule)).map(rule => rule.demand)
 }
+
+// The days that have been used or lost. The calendar stops at reinstatement, but that day counts.
+pub fn Branch.days_spent(self) -> Int {
+  claim result == if @is_reinstated() { @today } else { @today - 1 }
+
+  @today - calendar.first_day + (if @is_reinstated() { 1 } else { 0 })
+}

@@ -30,3 +30,8 @@ pub fn Dossier.restart(edit self, notes: [Note]) {
 
   self = Dossier { case_number: @case_number, old_notes: notes }
 }
+
+// Whether nothing has been done, learned or ticked.
+pub fn Dossier.is_blank(self) -> Bool {
+  @steps.is_empty() and @old_notes.is_empty() and @paperwork == Paperwork()
+}
