@@ -24,6 +24,12 @@ header {
 
 h1 { margin: 0; font: italic 700 24px/1.2 var(--font-heading); color: inherit }
 
+/* This wraps within itself, so that a warning doesn't move the buttons. */
+.standing { display: flex; flex: 1 1 320px; flex-wrap: wrap; align-items: center; gap: 0 14px }
+.rations { display: flex; flex-wrap: wrap; align-items: center; gap: 0 14px; width: 100% }
+.career { margin: 0; font: 13px var(--typewriter) }
+.biscuits { display: flex; align-items: center; gap: 5px; margin: 0; font: 700 14px/22px var(--typewriter); color: #f2c96b }
+
 .case-number { margin: 0; font: 14px var(--typewriter) }
 .date { margin: 0; font: 700 16px var(--typewriter); color: #f2c96b }
 
@@ -32,6 +38,8 @@ h1 { margin: 0; font: italic 700 24px/1.2 var(--font-heading); color: inherit }
 nav { display: flex; flex-wrap: wrap; gap: 6px; margin-inline-start: auto }
 
 nav button { color: var(--chalk); background: #ffffff12; border-color: #ffffff38; box-shadow: none }
+nav button:has(small) { flex-direction: column; gap: 0; padding-block: 2px; line-height: 1.2 }
+nav small { font-size: 11px; color: #f2c96b }
 nav button:hover { background: #ffffff2b }
 
 main {

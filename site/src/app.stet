@@ -1,5 +1,7 @@
+import icons { Icon }
 import ./game
 import ./rules/calendar { weekday_of }
+import ./rules/career { Career, case_count, page_two_price }
 import ./rules/departments { Department }
 import ./scene/scene { Scene }
 import ./views/board { Board }
@@ -8,6 +10,7 @@ import ./views/ending { Ending }
 import ./views/folder { Divider, Folder }
 import ./views/help { Help }
 import ./views/roll { Roll }
+import ./words/wording
 
 // Nothing is saved without a check that the saved game is the one on the screen.
 claim never uses Storage.set except [game.change_shown_game]
@@ -32,21 +35,24 @@ view Page() {
   <div class="game light as-{game.branch.classification.name}">
     <header>
       <h1>"Kindly Resend Page Two"</h1>
-      <p class="case-number">"Case {game.case_number}"</p>
-      <p class="date">"Day {@day}, {weekday_of(@day).label}"</p>
-      if @loses_tomorrow and not game.branch.is_reinstated() {
-        <p class="warning-note">"Tomorrow will be lost"</p>
-      }
+      <div class="standing">
+        <p class="case-number">"Case {game.case_number}"</p>
+        <p class="date">"Day {@day}, {weekday_of(@day).label}"</p>
+        if @loses_tomorrow and game.can_move { <p class="warning-note">"Tomorrow will be lost"</p> }
+        if game.career is some(career) { <Rations career={career}/> }
+      </div>
       <nav aria-label="Game">
-        if not game.branch.is_reinstated() {
+        if game.can_move {
           <button aria-disabled={game.is_printing} on.click={game.make_move(:wait)}>
             "Wait a day"
           </button>
           <button
-            aria-disabled={game.is_printing or game.has_page_two}
+            aria-disabled={not game.can_ask_for_page_two}
+            aria-describedby={if game.can_afford_page_two { none } else { some("too-few") }}
             on.click={game.ask_for_page_two()}
           >
             "Stuck? Ask for page two"
+            if game.career is not none { " " <small>"Costs {page_two_price} biscuits"</small> }
           </button>
         }
         <button on.click={@open_dialog = :help}>"How to play"</button>
@@ -71,6 +77,16 @@ view Page() {
       some(:cases) => <Cases on.close={@open_dialog = none}/>
       some(:help) => <Help on.close={@open_dialog = none}/>
       none => {}
+    }
+  </div>
+}
+
+view Rations(career: Career) {
+  <div class="rations">
+    <p class="career">"Career {career.number}, case {career.eaten.size} of {case_count}"</p>
+    <p class="biscuits"><Icon name={icons.cookie}/>"{wording.biscuits(career.tin())} left"</p>
+    if game.can_move and not game.can_afford_page_two {
+      <p id="too-few" class="warning-note">"Page two needs {page_two_price + 1} in the tin"</p>
     }
   </div>
 }

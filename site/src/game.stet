@@ -3,6 +3,7 @@ import storage
 import ./rules/advice
 import ./rules/answers { Answer }
 import ./rules/bureaucracy { Desk }
+import ./rules/career { CareerNumber }
 import ./rules/correspondence { Correspondence, Step, secrets }
 import ./rules/departments { Department }
 import ./rules/generator { CaseNumber, case_for }
@@ -14,6 +15,9 @@ const printing_time = 700ms
 
 live saved = storage.slot("kindly-resend-page-two", Saved())
 live dossier = @saved.value.dossier()
+
+// This is none in a single case.
+pub live career = @saved.value.career
 
 pub live case_number = @dossier.case_number
 live case = case_for(@case_number)
@@ -27,7 +31,9 @@ live noted = @dossier.old_notes + @fax.notes(@bureaucracy)
 pub live notes = secrets(@bureaucracy).filter(note => @noted.has(note))
 
 pub live is_under_way = not @dossier.steps.is_empty() and not @branch.is_reinstated()
-pub live is_printing = take_step.running
+pub live is_lost = @career?.is_lost() else false
+pub live can_move = not @branch.is_reinstated() and not @is_lost
+pub live is_printing = print.running
 
 pub live paperwork = @dossier.paperwork
 
@@ -59,30 +65,39 @@ pub fn send_form(desk: Desk) { make_move(:send(@paperwork.form(@branch, desk))) 
 pub fn make_move(move: Move) { take_step(:move(move)) }
 
 pub live has_page_two = @fax.sheets.last()?.letter is some(:page_two(_))
+pub live can_afford_page_two = @career?.can_afford_page_two() else true
+pub live can_ask_for_page_two = not @is_printing and not @has_page_two and @can_afford_page_two
 
 pub fn ask_for_page_two() {
-  if @is_printing or @has_page_two { return }
+  if not @can_ask_for_page_two { return }
   take_step(:page_two(advice.page_two(@case, @fax)))
 }
 
 pub fn open_case(number: CaseNumber) { start(it => it.open_case(number)) }
+
+pub fn start_career(number: CareerNumber) { start(it => it.start_career(number)) }
 
 pub fn try_again() {
   learned = @notes
   start(it => it.restart(learned))
 }
 
+// In a career the line is then busy, or the rest of a double click could cost a biscuit.
 fn start(change: pure fn(edit Saved)) {
-  take_step.stop()
-  change_shown_game(change)
+  print.stop()
+  if change_shown_game(change) and @career is not none { print() }
+}
+
+fn take_step(step: Step) {
+  if @is_printing { return }
+  (rules, before) = (@bureaucracy, @branch)
+  if change_shown_game(it => it.take_step(rules, before, step)) { print() }
 }
 
 // The line is busy while a sheet prints, so a double click doesn't cost two days.
-action take_step(step: Step) {
-  skip if running
+action print() {
+  restart if running
 
-  (rules, before) = (@bureaucracy, @branch)
-  if not change_shown_game(it => it.take_step(rules, before, step)) { return }
   Window.scroll("roll", 0, 0)
   Window.scroll_into_view("machine")
   await sleep(printing_time)

@@ -127,6 +127,25 @@ pub fn become(tab: BrowserTab, classification: Str) {
   press(tab, "Become {classification}")
 }
 
+fn fill_in(tab: BrowserTab, form: Form) {
+  tab.click(form.department.label)
+  for answer in form.answers { tab.click(answer.label) }
+
+  for serial in form.enclosures { tab.click("Enclose No. {serial + 1}") }
+}
+
+pub fn make_move(tab: BrowserTab, move: Move) {
+  match move {
+    :send(form) => {
+      fill_in(tab, form)
+      press(tab, "Fax it to {form.department.label}")
+    }
+    :befriend(department) => befriend(tab, department.label, department.clerk)
+    :reclassify(classification) => become(tab, classification.label)
+    :wait => press(tab, "Wait a day")
+  }
+}
+
 // The first five moves of the first case's own route, which end on day 6.
 pub fn get_as_far_as_census(tab: BrowserTab) {
   befriend(tab, "Fire", "Ms Ashby")
@@ -161,3 +180,29 @@ pub fn check_board_fits(tab: BrowserTab) {
     expect box.y >= 0.0 and box.y + box.height <= 720.0
   }
 }
+
+pub fn open_by_number(tab: BrowserTab, number: Str) {
+  tab.click("New case")
+  tab.type("Or open a case by its number", number)
+  tab.click("Open")
+}
+
+pub fn start_career(tab: BrowserTab, number: Str) {
+  tab.click("New case")
+  tab.type("Or start a career by its number", number)
+  press(tab, "Start")
+}
+
+// What's shown beside the date.
+pub fn tin(tab: BrowserTab) -> Text { tab.texts(css(".biscuits")).join("") }
+
+pub fn wait_days(tab: BrowserTab, count: Int) {
+  for _ in 0..count { press(tab, "Wait a day") }
+}
+
+pub fn restart(tab: BrowserTab, number: CaseNumber) {
+  tab.click("New case")
+  press(tab, "Restart case {number}, keeping my notes")
+}
+
+pub const paid_page_two = "Stuck? Ask for page two Costs 4 biscuits"

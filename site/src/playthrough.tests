@@ -1,31 +1,11 @@
 // Plays generated cases through the page's own controls, by the route that each comes with.
 import json { Json }
 import test_tabs { BrowserTab, css, open_tab }
-import ./helpers { become, befriend, card, date, days_on_fax, press }
-import ./rules/branch { Form }
+import ./helpers { card, date, days_on_fax, make_move, press }
 import ./rules/correspondence { Correspondence, Step }
 import ./rules/generator { CaseNumber, case_for }
 import ./rules/moves { Move, replay }
 import ./words/wording
-
-fn fill_in(tab: BrowserTab, form: Form) {
-  tab.click(form.department.label)
-  for answer in form.answers { tab.click(answer.label) }
-
-  for serial in form.enclosures { tab.click("Enclose No. {serial + 1}") }
-}
-
-fn make_move(tab: BrowserTab, move: Move) {
-  match move {
-    :send(form) => {
-      fill_in(tab, form)
-      press(tab, "Fax it to {form.department.label}")
-    }
-    :befriend(department) => befriend(tab, department.label, department.clerk)
-    :reclassify(classification) => become(tab, classification.label)
-    :wait => press(tab, "Wait a day")
-  }
-}
 
 fn open_case(number: CaseNumber) -> BrowserTab {
   tab = open_tab("/")

@@ -11,3 +11,12 @@ h2 { outline: 0; font: 700 24px/1.2 var(--font-heading) }
 form { display: flex; flex-direction: row; align-items: end; gap: 8px }
 label { flex: 1 }
 form button { align-self: end }
+
+section { display: grid; gap: 8px; padding-top: 10px; border-top: 1px dashed #b3aa95 }
+section p { margin: 0 }
+h3 { margin: 0; font: 700 19px/1.2 var(--font-heading) }
+
+.careers { display: flex; flex-wrap: wrap; align-items: end; gap: 8px 16px }
+.careers > button { font-weight: 700; background: var(--manila) }
+.careers form { flex: 1 1 280px }
+.careers p { width: 100%; text-align: end }

@@ -1,6 +1,7 @@
-// The dialog for choosing another bureaucracy.
+// The dialog for choosing another bureaucracy, or a career.
 import widgets/dialog
 import ../game
+import ../rules/career { CareerNumber }
 import ../rules/generator { CaseNumber }
 
 table Reach   | label: Str    | departments: Int {
@@ -12,18 +13,14 @@ table Reach   | label: Str    | departments: Int {
 }
 
 pub view Cases(on.close) {
-  var typed = ""
-  var is_mistyped = false
-
   fn open(number: CaseNumber) {
     game.open_case(number)
     on.close()
   }
 
-  fn open_typed() {
-    @is_mistyped = true
-    number = @typed.trim().to_int() else return
-    open(CaseNumber.of(number) else return)
+  fn start(number: CareerNumber) {
+    game.start_career(number)
+    on.close()
   }
 
   <dialog.Dialog class="cases" aria-label="New case" on.close={on.close()}>
@@ -45,32 +42,71 @@ pub view Cases(on.close) {
         </button>
       }
     </div>
-    <form on.submit={open_typed()}>
-      <label>
-        "Or open a case by its number"
-        <input
-          inputmode="numeric"
-          autocomplete="off"
-          aria-invalid={@is_mistyped}
-          value={edit @typed}
-          on.input={@is_mistyped = false}
+    <ByNumber
+      label="Or open a case by its number"
+      verb="Open"
+      range="Enter 1, or a number from 4000 to 8999."
+      accepts={is_case}
+      on.choose={open(CaseNumber(value))}
+    />
+    <section aria-label="Careers">
+      <h3>"Or make a career of it"</h3>
+      <p>"Five cases, each larger than the last, on one tin of biscuits."</p>
+      <div class="careers">
+        <button on.click={start(CareerNumber(Random.below(1000)))}>"Start a random career"</button>
+        <ByNumber
+          label="Or start a career by its number"
+          verb="Start"
+          range="Enter a number from 0 to 999."
+          accepts={is_career}
+          on.choose={start(CareerNumber(value))}
         />
-      </label>
-      <button>"Open"</button>
-    </form>
-    if @is_mistyped {
-      <p role="alert" class="danger">"Enter 1, or a number from 4000 to 8999."</p>
-    }
+      </div>
+    </section>
     <footer>
-      <button
-        on.click={
-          game.try_again()
-          on.close()
-        }
-      >
-        "Restart case {game.case_number}, keeping my notes"
-      </button>
+      if game.career is none or game.can_move {
+        <button
+          on.click={
+            game.try_again()
+            on.close()
+          }
+        >
+          "Restart case {game.case_number}, keeping my notes"
+        </button>
+      }
       <button on.click={on.close()}>"Cancel"</button>
     </footer>
   </dialog.Dialog>
+}
+
+fn is_case(number: Int) -> Bool { CaseNumber.of(number) is not none }
+
+fn is_career(number: Int) -> Bool { CareerNumber.of(number) is not none }
+
+view ByNumber(label: Str, verb: Str, range: Str, accepts: fn(Int) -> Bool, on.choose: Int) {
+  var typed = ""
+  var is_mistyped = false
+
+  fn submit() {
+    if @typed.trim().to_int() is some(number) and accepts(number) {
+      on.choose(number)
+    } else {
+      @is_mistyped = true
+    }
+  }
+
+  <form on.submit={submit()}>
+    <label>
+      {label}
+      <input
+        inputmode="numeric"
+        autocomplete="off"
+        aria-invalid={@is_mistyped}
+        value={edit @typed}
+        on.input={@is_mistyped = false}
+      />
+    </label>
+    <button>{verb}</button>
+  </form>
+  if @is_mistyped { <p role="alert" class="danger">{range}</p> }
 }

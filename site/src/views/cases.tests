@@ -1,13 +1,7 @@
-import test_tabs { BrowserTab, css, open_tab, role }
-import ../helpers { date, press, send }
+import test_tabs { css, open_tab, role }
+import ../helpers { date, open_by_number, press, send }
 
 with test_tabs
-
-fn open_by_number(tab: BrowserTab, number: Str) {
-  tab.click("New case")
-  tab.type("Or open a case by its number", number)
-  tab.click("Open")
-}
 
 test "a new case has as many departments as its button says, and none of the old case's notes" {
   tab = open_tab("/")

@@ -21,3 +21,7 @@
   border-radius: 0 6px 6px;
   background: var(--manila);
 }
+
+@media (width < 340px) {
+  .folder :global([role="tab"]) { padding-inline: 8px }
+}

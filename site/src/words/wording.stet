@@ -14,6 +14,8 @@ pub fn declarations(answers: [Answer]) -> Text { answers.map(declaration).join("
 
 pub fn days(count: Int) -> Text { count.with_noun("day", "days") }
 
+pub fn biscuits(count: Int) -> Text { count.with_noun("biscuit", "biscuits") }
+
 // `day` is when the form was sent, and `certificates` may include later ones.
 pub fn objection(objection: Objection, certificates: [Certificate], day: Int) -> Text {
   match objection {
