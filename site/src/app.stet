@@ -9,6 +9,7 @@ import ./views/cases { Cases }
 import ./views/ending { Ending }
 import ./views/folder { Divider, Folder }
 import ./views/help { Help }
+import ./views/ledger { Ledger }
 import ./views/roll { Roll }
 import ./words/wording
 
@@ -65,10 +66,14 @@ view Page() {
         <Scene/>
         <Board selected={@desk?.department else :payroll} on.select={open_form(value)}/>
       </div>
-      <div class="desk">
+      // A new case's form appears where the button for it was, and mustn't take a second click.
+      <div class="desk" inert={game.is_opening}>
+        if game.career is some(career) and career.is_over() {
+          <Ledger career={career} on.new_career={@open_dialog = :cases}/>
+        }
         if game.fax.pay_day() is some(pay_day) {
           <Ending pay_day={pay_day} on.new_case={@open_dialog = :cases}/>
-        } else if @desk is some(desk) {
+        } else if game.can_move and @desk is some(desk) {
           <Folder desk={desk} divider={edit @divider}/>
         }
       </div>

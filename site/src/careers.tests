@@ -1,8 +1,10 @@
 // Plays careers through the page.
 import test_tabs { BrowserTab, css, open_tab, role, wait }
 import ./helpers {
-  become, date, paid_page_two, press, restart, saved_game, send, start_career, tin, wait_days,
+  become, befriend, check_board_fits, date, load_career, make_move, paid_page_two, press, restart,
+  saved_game, send, start_career, tin, wait_days,
 }
+import ./rules/generator { CaseNumber, case_for }
 
 with test_tabs
 
@@ -112,4 +114,150 @@ test "the career and its tin are beside the date on a phone" {
   expect not tab.overflows_horizontally(css("html"))
   tab.click("New case")
   expect not tab.overflows_horizontally(css("dialog"))
+}
+
+const next_case = "Next case, with 20 more biscuits"
+
+fn make_first_two_moves(tab: BrowserTab) {
+  befriend(tab, "Fire", "Ms Ashby")
+  send(tab, "Fire", ["At sea", "None living"])
+}
+
+fn make_first_five_moves(tab: BrowserTab) {
+  make_first_two_moves(tab)
+  send(tab, "Drains", ["At sea", "Contemplation", "Enclose No. 1"])
+  become(tab, "a wetland")
+  send(tab, "Stationery", ["Migratory"])
+}
+
+fn make_six_moves(tab: BrowserTab) {
+  make_first_five_moves(tab)
+  send(tab, "Payroll", ["At sea", "Migratory", "Enclose No. 2", "Enclose No. 3"])
+}
+
+fn ledger(tab: BrowserTab) -> List<Text> { tab.texts(css(".ledger dt, .ledger dd")) }
+
+// Nothing on the page, or under "New case", makes a move or goes back to day 1.
+fn check_case_is_closed(tab: BrowserTab) {
+  expect tab.count(css(".folder")) == 0 and not tab.is_visible("Retry this case")
+  expect tab.texts(css("nav button")) == ["How to play", "New case"]
+  tab.click("New case")
+  expect tab.texts(css("dialog footer button")) == ["Cancel"]
+  tab.click("Cancel")
+}
+
+test "a case that's won is closed, and going on brings 20 biscuits just once" {
+  set_time_limit(120s)
+  tab = career_253()
+  make_six_moves(tab)
+  for _ in 0..2 {
+    expect tab.texts(css(".verdict")) == ["Branch 114 was reinstated on day 6, as a wetland."]
+    expect tab.is_visible("14 biscuits left in the tin.") and tin(tab) == "14 biscuits left"
+    check_case_is_closed(tab)
+    tab.reload()
+  }
+
+  tab.double_click(next_case)
+  wait(1s)
+  for _ in 0..2 {
+    expect standing(tab)
+      == ["Case 5253", "Day 1, Monday", "Career 253, case 2 of 5", "34 biscuits left"]
+    expect tab.is_visible("BRANCH 114") and tab.count(css(".friend")) == 0
+    expect (saved_game(tab) else "").contains(`"case_number":5253,"steps":[],"old_notes":[]`)
+    tab.reload()
+  }
+}
+
+test "the second click on the next case's button does nothing, whatever has appeared under it" {
+  set_time_limit(120s)
+  tab = career_253()
+  make_six_moves(tab)
+  tab.click(next_case)
+  before = saved_game(tab)
+  for label in ["Fax it to Payroll", "Befriend Mrs Okafor"] {
+    expect tab.count(css(".desk[inert] button", text: label)) == 1
+  }
+
+  wait(1s)
+  expect tab.count(css("[inert]")) == 0 and saved_game(tab) == before
+}
+
+fn follow_official_procedure(tab: BrowserTab, career: Int) {
+  for departments in 4..=8 {
+    if departments > 4 { press(tab, next_case) }
+    for move in case_for(CaseNumber(departments * 1000 + career)).route { make_move(tab, move) }
+  }
+}
+
+test "the end of a career lists what each case ate, and scores what's left" {
+  set_time_limit(300s)
+  tab = career_253()
+  follow_official_procedure(tab, 253)
+  expect ledger(tab) == [
+    "Case 4253", "6 biscuits eaten", "Case 5253", "8 biscuits eaten", "Case 6253",
+    "10 biscuits eaten", "Case 7253", "12 biscuits eaten", "Case 8253", "13 biscuits eaten",
+  ]
+  expect tab.texts(css(".outcome")) == ["Your score is 51, for the 51 biscuits left."]
+  expect tab.is_visible("You exist.") and not tab.is_visible(next_case)
+  check_case_is_closed(tab)
+
+  press(tab, "Play career 253 again")
+  press(tab, paid_page_two)
+  follow_official_procedure(tab, 253)
+  expect tab.texts(css(".ledger dd")) == [10, 8, 10, 12, 13].map(count => "{count} biscuits eaten")
+  expect tab.texts(css(".outcome b")) == ["47"]
+  tab.click("New career")
+  expect tab.is_visible("Start a random career")
+}
+
+test "the move that empties the tin is printed, moves the date on, and ends the career" {
+  set_time_limit(120s)
+  tab = career_253()
+  wait_days(tab, 2)
+  restart(tab, 4253)
+  wait_days(tab, 17)
+  expect date(tab) == "Day 18, Wednesday" and tin(tab) == "1 biscuit left"
+  become(tab, "a wetland")
+  expect date(tab) == "Day 20, Friday" and tin(tab) == "0 biscuits left"
+  expect tab.texts(css(".newest h3")) == ["Reclassified"]
+  expect tab.is_visible("The staff have gone home.")
+  expect ledger(tab) == ["Case 4253", "20 biscuits eaten"]
+  press(tab, "Play career 253 again")
+  expect date(tab) == "Day 1, Monday" and tin(tab) == "20 biscuits left"
+}
+
+test "winning on the last biscuit counts" {
+  set_time_limit(120s)
+  tab = career_253()
+  wait_days(tab, 14)
+  restart(tab, 4253)
+  make_six_moves(tab)
+  expect tab.is_visible("0 biscuits left in the tin.") and ledger(tab) == []
+  press(tab, next_case)
+  expect tab.is_visible("Case 5253") and tin(tab) == "20 biscuits left"
+}
+
+test "a career that's one biscuit short is over, also after a reload" {
+  set_time_limit(120s)
+  tab = career_253()
+  wait_days(tab, 15)
+  restart(tab, 4253)
+  make_first_five_moves(tab)
+  for _ in 0..2 {
+    expect tab.texts(css(".newest h3")) == ["Licence to Staple"]
+    expect standing(tab)
+      == ["Case 4253", "Day 6, Monday", "Career 253, case 1 of 5", "0 biscuits left"]
+    expect tab.texts(css(".outcome")) == ["The tin ran out before anyone was paid."]
+    tab.click("Payroll")
+    check_case_is_closed(tab)
+    tab.reload()
+  }
+}
+
+test "a career's last board fits at 1280 by 720, even under both warnings" {
+  set_time_limit(120s)
+  tab = open_tab("/")
+  load_career(tab, 5, [20, 20, 20, 20, 16], [:reclassify(:ship)])
+  expect tab.count(css(".warning-note")) == 2
+  check_board_fits(tab)
 }

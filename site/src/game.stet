@@ -34,6 +34,7 @@ pub live is_under_way = not @dossier.steps.is_empty() and not @branch.is_reinsta
 pub live is_lost = @career?.is_lost() else false
 pub live can_move = not @branch.is_reinstated() and not @is_lost
 pub live is_printing = print.running
+pub live is_opening = @is_printing and @dossier.steps.is_empty()
 
 pub live paperwork = @dossier.paperwork
 
@@ -76,6 +77,8 @@ pub fn ask_for_page_two() {
 pub fn open_case(number: CaseNumber) { start(it => it.open_case(number)) }
 
 pub fn start_career(number: CareerNumber) { start(it => it.start_career(number)) }
+
+pub fn go_on() { start(it => it.go_on()) }
 
 pub fn try_again() {
   learned = @notes

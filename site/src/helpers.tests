@@ -22,6 +22,13 @@ pub fn load(tab: BrowserTab, number: CaseNumber, moves: [Move]) {
   tab.store(:local, "kindly-resend-page-two", save_of(number, moves))
 }
 
+// Shows a career with this much eaten in each case, and these moves made in the last of them.
+pub fn load_career(tab: BrowserTab, number: Int, eaten: [Int], moves: [Move]) {
+  dossier = save_of(CaseNumber(3000 + 1000 * eaten.size + number), moves)
+  fields = "\"number\": {number}, \"eaten\": {json.encode(eaten)}, \"is_paid\": false"
+  tab.store(:local, "kindly-resend-page-two", "\{\"career\": \{{fields}, \"dossier\": {dossier}}}")
+}
+
 pub fn saved_game(tab: BrowserTab) -> Text? { tab.stored(:local, "kindly-resend-page-two") }
 
 // Tries every way to fill in the page's form, so that it shares no blind spot with the planner.

@@ -1,13 +1,16 @@
 import ../game
+import ../rules/career { ration }
 import ../words/gossip
+import ../words/wording
 
 pub view Ending(pay_day: Int, on.new_case) {
   live declared = game.branch.certificates.flat_map(certificate => certificate.answers)
   live untruths = Set.of(@declared.filter(answer => answer != answer.topic.truth())).size
+  live ends_career = game.career?.is_over() else false
 
   <section class="ending" aria-label="Reinstatement">
     <p class="caption">"Head Office regrets to confirm"</p>
-    <h2 tabindex="-1" autofocus>"You exist."</h2>
+    <h2 tabindex="-1" autofocus={not @ends_career}>"You exist."</h2>
     <p class="verdict">
       "Branch 114 was reinstated on day {pay_day}, as {game.branch.classification.label}."
     </p>
@@ -20,12 +23,22 @@ pub view Ending(pay_day: Int, on.new_case) {
       <div><dt>"Requests for page two"</dt><dd>{game.fax.page_two_count()}</dd></div>
     </dl>
     <p class="appraisal">{gossip.appraisal(pay_day, game.par)}</p>
-    // These appear where the Fax button was, so they mustn't take the rest of a double click.
-    <div class="row">
-      <button class="primary" disabled={game.is_printing} on.click={on.new_case()}>
-        "Get deleted again"
-      </button>
-      <button disabled={game.is_printing} on.click={game.try_again()}>"Retry this case"</button>
-    </div>
+    // These buttons appear where the Fax button was, so they mustn't take the rest of a double
+    // click.
+    if game.career is some(career) {
+      <p class="leftovers">"{wording.biscuits(career.tin())} left in the tin."</p>
+      if not @ends_career {
+        <button class="primary" disabled={game.is_printing} on.click={game.go_on()}>
+          "Next case, with {ration} more biscuits"
+        </button>
+      }
+    } else {
+      <div class="row">
+        <button class="primary" disabled={game.is_printing} on.click={on.new_case()}>
+          "Get deleted again"
+        </button>
+        <button disabled={game.is_printing} on.click={game.try_again()}>"Retry this case"</button>
+      </div>
+    }
   </section>
 }

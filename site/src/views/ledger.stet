@@ -1,0 +1,35 @@
+// The end of a career, whether it was won or lost.
+import ../game
+import ../rules/career { Career, case_in }
+import ../words/wording
+
+pub view Ledger(career: Career, on.new_career) {
+  <section class="ledger" class.lost={career.is_lost()} aria-label="End of career">
+    <p class="caption">"Career {career.number} is over"</p>
+    <h2 tabindex="-1" autofocus>
+      if career.is_lost() { "The staff have gone home." } else { "You exist, five times over." }
+    </h2>
+    <p class="outcome">
+      if career.score() is some(score) {
+        "Your score is " <b>{score}</b> ", for the {wording.biscuits(score)} left."
+      } else {
+        "The tin ran out before anyone was paid."
+      }
+    </p>
+    <dl>
+      for index, eaten in career.eaten key index {
+        <div>
+          <dt>"Case {case_in(career.number, index)}"</dt>
+          <dd>"{wording.biscuits(eaten)} eaten"</dd>
+        </div>
+      }
+    </dl>
+    // These appear where the Fax button was, so they mustn't take the rest of a double click.
+    <div class="row">
+      <button class="primary" disabled={game.is_printing} on.click={game.start_career(career.number)}>
+        "Play career {career.number} again"
+      </button>
+      <button disabled={game.is_printing} on.click={on.new_career()}>"New career"</button>
+    </div>
+  </section>
+}
