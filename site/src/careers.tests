@@ -68,6 +68,27 @@ test "page two is unavailable with 4 in the tin, and the page says why" {
   expect tab.texts(css("#too-few")) == ["Page two needs 5 in the tin"]
 }
 
+test "page two says what its whole route would eat from its own day, affordable or not" {
+  tab = career_253()
+  press(tab, paid_page_two)
+  first: List<Text> = ["From here, the whole route would eat 6 biscuits."]
+  expect tab.texts(css(".appetite")) == first
+  wait_days(tab, 12)
+  expect tab.texts(css(".appetite")) == first
+
+  // Three of the official procedure's six days are left.
+  load_career(tab, 253, [15], case_for(4253).route[..3])
+  press(tab, paid_page_two)
+  expect tin(tab) == "1 biscuit left"
+  expect tab.texts(css(".appetite")) == ["From here, the whole route would eat 3 biscuits."]
+}
+
+test "a single case's page two is free, and says nothing of biscuits" {
+  tab = open_tab("/")
+  press(tab, "Stuck? Ask for page two")
+  expect tab.count(css(".procedure")) == 1 and tab.count(css(".appetite, .biscuits")) == 0
+}
+
 test "a restart keeps the notes, and what was eaten stays eaten" {
   tab = career_253()
   send(tab, "Fire", ["Swindon", "Three"])

@@ -65,7 +65,7 @@ pub fn send_form(desk: Desk) { make_move(:send(@paperwork.form(@branch, desk))) 
 
 pub fn make_move(move: Move) { take_step(:move(move)) }
 
-pub live has_page_two = @fax.sheets.last()?.letter is some(:page_two(_))
+pub live has_page_two = @fax.sheets.last()?.letter is some(:page_two(_, _))
 pub live can_afford_page_two = @career?.can_afford_page_two() else true
 pub live can_ask_for_page_two = not @is_printing and not @has_page_two and @can_afford_page_two
 

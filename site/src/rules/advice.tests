@@ -37,7 +37,8 @@ fn follow(case: Case, made: [Move], stride: Int) -> Int {
     expect ending.is_reinstated() and ending.today <= promised
     promised = ending.today
 
-    some(:page_two(lines)) = asked.sheets.last()?.letter else panic("no page two")
+    some(:page_two(lines, days)) = asked.sheets.last()?.letter else panic("no page two")
+    expect days == promised - asked.branch.today + 1
     var branch = asked.branch
     for move in lines[..min(lines.size, stride)] {
       expect is_offered(case.bureaucracy, branch, move)

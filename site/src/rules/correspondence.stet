@@ -6,7 +6,7 @@ import ./bureaucracy { Bureaucracy }
 import ./calendar
 import ./classifications { Classification }
 import ./departments { Department }
-import ./history { begins_with, leads_to }
+import ./history { begins_with, goes_on, leads_to }
 import ./moves { Move, Reply, is_fair, play }
 import ./regulations { is_in_order }
 import ./review { Objection }
@@ -20,6 +20,7 @@ pub Step is Json
 // The rest of page two is always smudged.
 const legible_lines = 3
 
+// A page two has its legible lines, and the days that its whole route would use or lose.
 pub type Letter =
   | deletion
   | smudge
@@ -29,7 +30,7 @@ pub type Letter =
   | reclassification(Classification)
   | silence
   | lost_day(Classification)
-  | page_two(List<Move>)
+  | page_two(List<Move>, days: Int)
 
 pub data Sheet { day: Int, letter: Letter }
 
@@ -76,7 +77,7 @@ pub fn Correspondence.new(bureaucracy: Bureaucracy, steps: [Step]) -> Correspond
     if fax.branch.is_reinstated() { break }
     match step {
       :move(move) => fax.record(bureaucracy, move)
-      :page_two(lines) => fax.resend_page_two(lines)
+      :page_two(lines) => fax.resend_page_two(bureaucracy, lines)
     }
   }
 
@@ -106,7 +107,8 @@ spec fn was_fair(bureaucracy: Bureaucracy, moves: [Move], sheet: Sheet) -> Bool 
   }
 }
 
-fn Correspondence.resend_page_two(edit self, lines: [Move]) {
+fn Correspondence.resend_page_two(edit self, bureaucracy: Bureaucracy, lines: [Move]) {
+  proved require leads_to(bureaucracy, @moves, @branch)
   claim @branch == old @branch and @moves == old @moves
   claim @advised_route == @moves + lines
 
@@ -114,13 +116,28 @@ fn Correspondence.resend_page_two(edit self, lines: [Move]) {
   claim @sheets.size == old @sheets.size + 1 and @sheets[..old @sheets.size] == old @sheets
   claim @sheets.last() is some(sheet)
     and sheet.day == @branch.today
-    and sheet.letter is :page_two(shown)
+    and sheet.letter is :page_two(shown, days)
     and shown.size == min(lines.size, 3)
     and begins_with(lines, shown)
+    and any ending: Branch {
+      leads_to(bureaucracy, @moves + lines, ending)
+        and days == ending.days_spent() - @branch.days_spent()
+    }
 
   @advised_route = @moves + lines
   legible = lines[..min(lines.size, legible_lines)]
-  @sheets.push(Sheet { day: @branch.today, letter: :page_two(legible) })
+  var ending = copy @branch
+  for at, move in lines {
+    invariant leads_to(bureaucracy, @moves + lines[..at], ending)
+
+    spec before = ending
+    play(edit ending, bureaucracy, move)
+    proof goes_on(bureaucracy, @moves + lines[..at], before, move, ending)
+    prove @moves + lines[..at + 1] == @moves + lines[..at] + [move]
+  }
+
+  days = ending.days_spent() - @branch.days_spent()
+  @sheets.push(Sheet { day: @branch.today, letter: :page_two(legible, days) })
 }
 
 fn Correspondence.record(edit self, bureaucracy: Bureaucracy, move: Move) {
@@ -185,7 +202,9 @@ pub fn Correspondence.rejection_count(self) -> Int {
   @sheets.count(it => it.letter is :rejection(_, _))
 }
 
-pub fn Correspondence.page_two_count(self) -> Int { @sheets.count(it => it.letter is :page_two(_)) }
+pub fn Correspondence.page_two_count(self) -> Int {
+  @sheets.count(it => it.letter is :page_two(_, _))
+}
 
 // A form doesn't say what its department insists on. That comes out in a rejection, or from a
 // friend.

@@ -33,7 +33,7 @@ test "page two shows three lines, and the rest of its route is remembered" {
   route = first_case.route
   steps = [Step.move(route[0]), :page_two(route[1..]), :move(route[1])]
   fax = Correspondence(first_case.bureaucracy, steps)
-  expect fax.sheets[3] == Sheet { day: 2, letter: :page_two(route[1..4]) }
+  expect fax.sheets[3] == Sheet { day: 2, letter: :page_two(route[1..4], 6) }
   expect fax.moves == route[..2] and fax.advised_route == route
 }
 

@@ -83,7 +83,7 @@ fn mark(letter: Letter, line: Int) -> Mark {
     :certificate(serial) => :seal(serial)
     :rejection(_, _) => if line is 8..=9 { :red_stamp } else { :words }
     :smudge => :smudge
-    :page_two(_) => if line < 6 { :smudge } else { :words }
+    :page_two(_, _) => if line < 6 { :smudge } else { :words }
     :friendship(_, _) => :handwriting
     :deletion | :reclassification(_) => :words
     :silence | :lost_day(_) => if line == 6 { :words } else { :blank }

@@ -24,7 +24,7 @@ pub view Contents(sheet: Sheet) {
     :reclassification(it) => <Decree day={@day} classification={it}/>
     :silence => <p class="quiet">"Day {@day}. Nothing sent, and nothing received."</p>
     :lost_day(it) => <p class="quiet">"Day {@day} is lost. {gossip.duty(it)}"</p>
-    :page_two(lines) => <PageTwo day={@day} lines={lines}/>
+    :page_two(lines, days) => <PageTwo day={@day} lines={lines} days={days}/>
   }
 }
 
@@ -121,13 +121,16 @@ view Decree(day: Int, classification: Classification) {
   </Letter>
 }
 
-view PageTwo(day: Int, lines: [Move]) {
+view PageTwo(day: Int, lines: [Move], days: Int) {
   <Letter day={day} sender="Head Office">
     <h3>"The simple procedure"</h3>
     <ol class="procedure">
       for i, line in lines key i { <li>{wording.instruction(line)}</li> }
     </ol>
     <div class="smudge" role="img" aria-label="The rest is a black smudge"></div>
+    if game.career is not none {
+      <p class="appetite">"From here, the whole route would eat {wording.biscuits(days)}."</p>
+    }
     <p class="footnote">"Page 2 of 2, resent"</p>
   </Letter>
 }
