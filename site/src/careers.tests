@@ -1,8 +1,8 @@
 // Plays careers through the page.
 import test_tabs { BrowserTab, css, open_tab, role, wait }
 import ./helpers {
-  become, befriend, check_board_fits, date, load_career, make_move, paid_page_two, press, restart,
-  saved_game, send, start_career, tin, wait_days,
+  become, befriend, check_board_fits, date, load_career, make_move, open_by_number, paid_page_two,
+  press, restart, saved_game, send, start_career, tin, wait_days,
 }
 import ./rules/generator { CaseNumber, case_for }
 
@@ -281,4 +281,82 @@ test "a career's last board fits at 1280 by 720, even under both warnings" {
   load_career(tab, 5, [20, 20, 20, 20, 16], [:reclassify(:ship)])
   expect tab.count(css(".warning-note")) == 2
   check_board_fits(tab)
+}
+
+// What "New case" says in bold, which is where it warns of shredding.
+fn warnings(tab: BrowserTab) -> List<Text> {
+  tab.click("New case")
+  found = tab.texts(css("dialog p b"))
+  tab.click("Cancel")
+  found
+}
+
+test "a single case of the same number leaves a career just as it stood" {
+  set_time_limit(120s)
+  tab = career_253()
+  make_first_two_moves(tab)
+  for label in ["Drains", "Herring"] { tab.click(label) }
+
+  before = tab.screen()
+  tab.click("New case")
+  expect tab.has_text(css("dialog"), "Opening one leaves career 253 aside, for you to resume.")
+  expect not tab.has_text(css("dialog"), "will be shredded")
+  tab.click("Cancel")
+  open_by_number(tab, "4253")
+  expect standing(tab) == ["Case 4253", "Day 1, Monday"] and not tab.is_checked("Herring")
+
+  press(tab, "Stuck? Ask for page two")
+  befriend(tab, "Drains", "Mr Plumb")
+  expect tab.is_visible("They insist on “At sea”, but that's waived for us.")
+  tab.reload()
+  tab.click("New case")
+  expect tab.has_text(css(".resume"), "Case 1 of 5, with 18 biscuits left.")
+  press(tab, "Resume career 253")
+  expect date(tab) == "Day 3, Wednesday" and tin(tab) == "18 biscuits left"
+  tab.click("Drains")
+  expect tab.is_checked("Herring") and tab.is_checked("Enclose No. 1")
+  expect tab.count(css(".boxes ~ .pencil")) == 0 and tab.count(css(".from-fire .friend")) == 1
+  expect tab.screen() == before
+}
+
+test "New case warns of just what each choice would shred" {
+  set_time_limit(120s)
+  tab = open_tab("/")
+  expect warnings(tab) == []
+  tab.click("Migratory")
+  expect warnings(tab) == [
+    "Your present correspondence will be shredded.",
+    "Starting a new career will shred single case 1.",
+  ]
+
+  start_career(tab, "253")
+  expect warnings(tab) == ["Starting a new career will shred career 253."]
+  open_by_number(tab, "6001")
+  expect warnings(tab) == ["Starting a new career will shred career 253."]
+  wait_days(tab, 1)
+  expect warnings(tab) == [
+    "Your present correspondence will be shredded.",
+    "Resuming will shred single case 6001.",
+    "Starting a new career will shred career 253 and single case 6001.",
+  ]
+
+  start_career(tab, "5")
+  expect warnings(tab) == ["Starting a new career will shred career 5."]
+  load_career(tab, 5, [20], [])
+  expect warnings(tab) == []
+  open_by_number(tab, "1")
+  tab.click("New case")
+  expect tab.count(css(".resume")) == 0
+}
+
+test "a single case can't be lost, even with a career's last biscuit put aside" {
+  set_time_limit(120s)
+  tab = open_tab("/")
+  load_career(tab, 253, [19], [])
+  open_by_number(tab, "4253")
+  wait_days(tab, 21)
+  restart(tab, 4253)
+  tab.click("New case")
+  press(tab, "Resume career 253")
+  expect date(tab) == "Day 1, Monday" and tin(tab) == "1 biscuit left"
 }

@@ -18,6 +18,8 @@ live dossier = @saved.value.dossier()
 
 // This is none in a single case.
 pub live career = @saved.value.career
+pub live career_aside = @saved.value.aside
+pub live unfinished_career = @saved.value.unfinished()
 
 pub live case_number = @dossier.case_number
 live case = case_for(@case_number)
@@ -30,7 +32,7 @@ pub live branch = @fax.branch
 live noted = @dossier.old_notes + @fax.notes(@bureaucracy)
 pub live notes = secrets(@bureaucracy).filter(note => @noted.has(note))
 
-pub live is_under_way = not @dossier.steps.is_empty() and not @branch.is_reinstated()
+pub live is_single_under_way = @career is none and @can_move and not @dossier.is_blank()
 pub live is_lost = @career?.is_lost() else false
 pub live can_move = not @branch.is_reinstated() and not @is_lost
 pub live is_printing = print.running
@@ -77,6 +79,8 @@ pub fn ask_for_page_two() {
 pub fn open_case(number: CaseNumber) { start(it => it.open_case(number)) }
 
 pub fn start_career(number: CareerNumber) { start(it => it.start_career(number)) }
+
+pub fn resume_career() { start(it => it.resume_career()) }
 
 pub fn go_on() { start(it => it.go_on()) }
 

@@ -20,3 +20,6 @@ h3 { margin: 0; font: 700 19px/1.2 var(--font-heading) }
 .careers > button { font-weight: 700; background: var(--manila) }
 .careers form { flex: 1 1 280px }
 .careers p { width: 100%; text-align: end }
+
+.resume { display: flex; flex-wrap: wrap; align-items: center; gap: 4px 12px }
+.resume p { flex: 1 1 240px }

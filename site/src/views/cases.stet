@@ -1,8 +1,9 @@
 // The dialog for choosing another bureaucracy, or a career.
 import widgets/dialog
 import ../game
-import ../rules/career { CareerNumber }
+import ../rules/career { Career, CareerNumber, case_count }
 import ../rules/generator { CaseNumber }
+import ../words/wording
 
 table Reach   | label: Str    | departments: Int {
   local       | "Local"       | 4
@@ -11,6 +12,12 @@ table Reach   | label: Str    | departments: Int {
   continental | "Continental" | 7
   planetary   | "Planetary"   | 8
 }
+
+// What starting a career would shred.
+live at_stake = [
+  game.unfinished_career.map(it => "career {it.number}"),
+  if game.is_single_under_way { some("single case {game.case_number}") } else { none },
+].filter_map(it => it)
 
 pub view Cases(on.close) {
   fn open(number: CaseNumber) {
@@ -28,7 +35,10 @@ pub view Cases(on.close) {
     <h2 tabindex="-1" autofocus>"Be deleted by somebody new"</h2>
     <p>
       "Every bureaucracy is different, and every one has a way through."
-      if game.is_under_way { <b>" Your present correspondence will be shredded."</b> }
+      if game.is_single_under_way { <b>" Your present correspondence will be shredded."</b> }
+      if game.unfinished_career is some(career) {
+        " Opening one leaves career {career.number} aside, for you to resume."
+      }
     </p>
     <div class="reaches">
       for reach in Reach.all {
@@ -51,7 +61,13 @@ pub view Cases(on.close) {
     />
     <section aria-label="Careers">
       <h3>"Or make a career of it"</h3>
-      <p>"Five cases, each larger than the last, on one tin of biscuits."</p>
+      if game.career_aside is some(career) { <Resume career={career} on.close={on.close()}/> }
+      <p>
+        "Five cases, each larger than the last, on one tin of biscuits."
+        if not @at_stake.is_empty() {
+          <b>" Starting a new career will shred {@at_stake.join(" and ")}."</b>
+        }
+      </p>
       <div class="careers">
         <button on.click={start(CareerNumber(Random.below(1000)))}>"Start a random career"</button>
         <ByNumber
@@ -77,6 +93,26 @@ pub view Cases(on.close) {
       <button on.click={on.close()}>"Cancel"</button>
     </footer>
   </dialog.Dialog>
+}
+
+view Resume(career: Career, on.close) {
+  <div class="resume">
+    <button
+      class="primary"
+      on.click={
+        game.resume_career()
+        on.close()
+      }
+    >
+      "Resume career {career.number}"
+    </button>
+    <p>
+      "Case {career.eaten.size} of {case_count}, with {wording.biscuits(career.tin())} left."
+      if game.is_single_under_way {
+        <b>" Resuming will shred single case {game.case_number}."</b>
+      }
+    </p>
+  </div>
 }
 
 fn is_case(number: Int) -> Bool { CaseNumber.of(number) is not none }
