@@ -228,7 +228,7 @@ test "the end of a career lists what each case ate, and scores what's left" {
   expect tab.texts(css(".ledger dd")) == [10, 8, 10, 12, 13].map(count => "{count} biscuits eaten")
   expect tab.texts(css(".outcome b")) == ["47"]
   tab.click("New career")
-  expect tab.is_visible("Start a random career")
+  expect tab.is_visible("Start a random career") and tab.texts(css("dialog td")) == ["253", "51"]
 }
 
 test "the move that empties the tin is printed, moves the date on, and ends the career" {
@@ -273,6 +273,9 @@ test "a career that's one biscuit short is over, also after a reload" {
     check_case_is_closed(tab)
     tab.reload()
   }
+
+  tab.click("New case")
+  expect tab.count(css("dialog table")) == 0
 }
 
 test "a career's last board fits at 1280 by 720, even under both warnings" {
@@ -299,7 +302,7 @@ test "a single case of the same number leaves a career just as it stood" {
 
   before = tab.screen()
   tab.click("New case")
-  expect tab.has_text(css("dialog"), "Opening one leaves career 253 aside, for you to resume.")
+  expect tab.has_text(css("dialog"), "A single case leaves career 253 aside, for you to resume.")
   expect not tab.has_text(css("dialog"), "will be shredded")
   tab.click("Cancel")
   open_by_number(tab, "4253")
@@ -359,4 +362,23 @@ test "a single case can't be lost, even with a career's last biscuit put aside" 
   tab.click("New case")
   press(tab, "Resume career 253")
   expect date(tab) == "Day 1, Monday" and tin(tab) == "1 biscuit left"
+}
+
+test "New case lists the careers won, highest first and ties by the lower number" {
+  tab = open_tab("/")
+  scores = `{"scores": {"best": [[30, 51], [999, 0], [7, 9], [4, 51], [253, 60]]}}`
+  tab.store(:local, "kindly-resend-page-two", scores)
+  start_career(tab, "7")
+  open_by_number(tab, "4007")
+  tab.reload()
+  tab.click("New case")
+  expect tab.texts(css("dialog td")) == ["253", "60", "4", "51", "30", "51", "7", "9", "999", "0"]
+}
+
+test "on a phone, the range of careers isn't hidden behind the dialog's buttons" {
+  tab = open_tab("/")
+  tab.resize(390, 700)
+  start_career(tab, "1000")
+  range = tab.bounding_box(role(:alert))
+  expect range.y > 0.0 and range.y + range.height <= tab.bounding_box(css("dialog footer")).y
 }

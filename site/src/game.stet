@@ -20,6 +20,7 @@ live dossier = @saved.value.dossier()
 pub live career = @saved.value.career
 pub live career_aside = @saved.value.aside
 pub live unfinished_career = @saved.value.unfinished()
+pub live ranking = @saved.value.scores.ranking()
 
 pub live case_number = @dossier.case_number
 live case = case_for(@case_number)

@@ -4,6 +4,7 @@ import ../game
 import ../rules/career { Career, CareerNumber, case_count }
 import ../rules/generator { CaseNumber }
 import ../words/wording
+import ./honours { Honours }
 
 table Reach   | label: Str    | departments: Int {
   local       | "Local"       | 4
@@ -37,7 +38,7 @@ pub view Cases(on.close) {
       "Every bureaucracy is different, and every one has a way through."
       if game.is_single_under_way { <b>" Your present correspondence will be shredded."</b> }
       if game.unfinished_career is some(career) {
-        " Opening one leaves career {career.number} aside, for you to resume."
+        " A single case leaves career {career.number} aside, for you to resume."
       }
     </p>
     <div class="reaches">
@@ -78,6 +79,7 @@ pub view Cases(on.close) {
           on.choose={start(CareerNumber(value))}
         />
       </div>
+      if not game.ranking.is_empty() { <Honours/> }
     </section>
     <footer>
       if game.career is none or game.can_move {
@@ -128,6 +130,7 @@ view ByNumber(label: Str, verb: Str, range: Str, accepts: fn(Int) -> Bool, on.ch
       on.choose(number)
     } else {
       @is_mistyped = true
+      Window.scroll_into_view("range-{verb}")
     }
   }
 
@@ -144,5 +147,7 @@ view ByNumber(label: Str, verb: Str, range: Str, accepts: fn(Int) -> Bool, on.ch
     </label>
     <button>{verb}</button>
   </form>
-  if @is_mistyped { <p role="alert" class="danger">{range}</p> }
+  if @is_mistyped {
+    <p id="range-{verb}" role="alert" class="danger">{range}</p>
+  }
 }
