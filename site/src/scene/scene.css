@@ -23,6 +23,7 @@ figcaption {
 
 .set { transform-origin: 400px 260px; animation: appear 0.9s }
 .afloat { animation: appear 0.9s, sway 7s ease-in-out infinite }
+.dusk { fill: #0b1230; opacity: 0.5; animation: appear 0.9s }
 
 @keyframes appear { from { opacity: 0 } }
 @keyframes sway { 0%, 100% { rotate: -1.1deg } 50% { rotate: 1.1deg } }

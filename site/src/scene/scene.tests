@@ -1,5 +1,6 @@
 import test_tabs { BrowserTab, css, open_tab }
-import ../helpers { become, befriend, ink_on_floor, press, send }
+import ../helpers { become, befriend, ink_on_floor, load_career, press, send }
+import ../rules/generator { case_for }
 import ./curl
 
 test "the room and its diary follow the classification" with test_tabs {
@@ -35,4 +36,34 @@ test "a fax that's longer than the floor runs out of the picture" with test_tabs
   tab.store(:local, "kindly-resend-page-two", "\{\"steps\":[{waits}]}")
   send(tab, "Payroll")
   expect tab.count(css(".strip")) == curl.strips.size and tab.count(css(".red-stamp")) == 2
+}
+
+// How many biscuits, staff and worried faces are drawn.
+fn head_count(tab: BrowserTab) -> List<Int> {
+  [".tin .biscuit", ".staff", ".worry"].map(it => Int(tab.count(css(it))))
+}
+
+test "the tin empties in any room, Maureen worries at 5, and then everyone goes" with test_tabs {
+  classification = each(Classification.all)
+  tab = open_tab("/")
+  expect tab.count(css(".tin")) == 0 and head_count(tab) == [0, 2, 0]
+  load_career(tab, 253, [6, 3], [:reclassify(classification)])
+  expect head_count(tab) == [31, 2, 0]
+  load_career(tab, 253, [14], [:reclassify(classification)])
+  expect head_count(tab) == [6, 2, 0]
+  load_career(tab, 253, [15], [:reclassify(classification)])
+  expect head_count(tab) == [5, 2, 1]
+  expect tab.has_text(css("figcaption"), "Maureen is worried.")
+  load_career(tab, 253, [19], [:reclassify(classification)])
+  press(tab, "Wait a day")
+  expect tab.count(css(".tin")) == 1 and head_count(tab) == [0, 0, 0]
+  expect tab.has_text(css("figcaption"), "everyone has gone home")
+}
+
+test "staff who are paid on the last biscuit stay, and stop worrying" with test_tabs {
+  tab = open_tab("/")
+  load_career(tab, 253, [19], case_for(4253).route[..5])
+  expect head_count(tab) == [1, 2, 1]
+  send(tab, "Payroll", ["At sea", "Migratory"])
+  expect head_count(tab) == [0, 2, 0]
 }

@@ -1,7 +1,13 @@
 // Maureen and Clive. Each is drawn from the middle of the head.
 import ../rules/classifications { Classification }
 
-pub view Maureen(classification: Classification, is_paid: Bool) {
+pub table Mood | mouth: Literal {
+  calm | "M-4 12 h8"
+  paid | "M-7 10 Q0 20 7 10 Z"
+  worried | "M-7 15 Q0 6 7 15 Z"
+}
+
+pub view Maureen(classification: Classification, mood: Mood) {
   live cardigan: Literal = match classification {
     :office | :museum => "#b8506b"
     :ship => "#1d2f55"
@@ -9,8 +15,7 @@ pub view Maureen(classification: Classification, is_paid: Bool) {
     :wetland => "#66783a"
   }
 
-  <g transform="translate(566 104)">
-    <rect x="-31" y="10" width="62" height="60" rx="12" fill="#3c4046"/>
+  <g class="staff" transform="translate(566 104)">
     <path d="M-29 64 Q-30 22 0 20 Q30 22 29 64 Z" fill={@cardigan}/>
     <path d="M-8 21 L0 38 L8 21 Z" fill="#fbf6e8"/>
     <path d="M-21 8 Q-30 -4 -20 -14 Q-16 -28 0 -25 Q16 -28 20 -14 Q30 -4 21 8 Z" fill="#c9c5cf"/>
@@ -21,7 +26,7 @@ pub view Maureen(classification: Classification, is_paid: Bool) {
         fill="#fff"
       />
     }
-    <Face skin="#c98f66" is_smiling={is_paid}/>
+    <Face skin="#c98f66" mood={mood}/>
     <path
       d="M-13 -5 h11 v8 h-11 Z M2 -5 h11 v8 h-11 Z"
       fill="none"
@@ -42,6 +47,22 @@ pub view Maureen(classification: Classification, is_paid: Bool) {
       :wetland => <path d="M-28 -9 L-16 -17 L-13 -31 H13 L16 -17 L28 -9 Z" fill="#e3b92f"/>
       :office | :museum | :monastery => {}
     }
+    if mood == :worried { <Worry sleeves={@cardigan}/> }
+  </g>
+}
+
+// Raised eyebrows, hands to her cheeks, and a cold sweat.
+view Worry(sleeves: Literal) {
+  <g class="worry" stroke-linecap="round">
+    <path d="M-13 -8 l9 -5 M13 -8 l-9 -5" stroke="#221c1c" stroke-width="2.2"/>
+    <path d="M-31 50 L-19 18 M31 50 L19 18" stroke="#0004" stroke-width="13"/>
+    <path d="M-31 50 L-19 18 M31 50 L19 18" stroke={sleeves} stroke-width="11"/>
+    <path d="M-18 16 v-8 M18 16 v-8" stroke="#b97d54" stroke-width="9"/>
+    <path
+      d="M-36 -24 q8 13 0 15 q-8 -2 0 -15 M37 -32 q8 13 0 15 q-8 -2 0 -15"
+      fill="#8fd0f0"
+      stroke="#2a73a8"
+    />
   </g>
 }
 
@@ -49,7 +70,7 @@ pub view Clive(classification: Classification, is_paid: Bool) {
   live is_monk = classification == :monastery
   live shirt: Literal = if @is_monk { "#6b4a2f" } else { "#eef0ee" }
 
-  <g transform="translate(286 98)">
+  <g class="staff" transform="translate(286 98)">
     <ellipse cy="134" rx="30" ry="6" opacity="0.18"/>
     <path d="M-17 74 H17 L15 130 H3 L0 92 L-3 130 H-15 Z" fill="#4a4f5c"/>
     <path d="M-20 131 h15 M5 131 h15" stroke="#2a2320" stroke-width="7" stroke-linecap="round"/>
@@ -83,7 +104,7 @@ pub view Clive(classification: Classification, is_paid: Bool) {
     <circle cx="-25" cy="79" r="5" fill="#f0c8a8"/>
     <rect x="5" y="44" width="12" height="14" rx="2" fill="#0c6f78"/>
     <circle cx="16" cy="55" r="5" fill="#f0c8a8"/>
-    <Face skin="#f0c8a8" is_smiling={is_paid}/>
+    <Face skin="#f0c8a8" mood={if is_paid { :paid } else { :calm }}/>
     <path
       d="M-17 -2 Q-20 -23 0 -22 Q20 -23 17 -2 Q14 -12 6 -13 Q-8 -8 -14 -11 Z M-8 9 Q0 2 8 9 Z"
       fill="#7a4a26"
@@ -106,13 +127,13 @@ pub view Clive(classification: Classification, is_paid: Bool) {
   </g>
 }
 
-view Face(skin: Literal, is_smiling: Bool) {
+view Face(skin: Literal, mood: Mood) {
   <ellipse rx="16" ry="20" fill={skin}/>
   <g class="eyes" fill="#221c1c">
     <circle cx="-7" cy="-1" r="1.9"/><circle cx="7" cy="-1" r="1.9"/>
   </g>
   <path
-    d={if is_smiling { "M-7 10 Q0 20 7 10 Z" } else { "M-4 12 h8" }}
+    d={mood.mouth}
     fill="#fff"
     stroke="#6b3a2c"
     stroke-width="1.8"

@@ -63,6 +63,7 @@ test "the help opens and closes" {
     css("dialog"),
     "only if at least one half is on your form or a valid enclosure",
   )
+  expect tab.has_text(css("dialog"), "five cases on one tin of biscuits")
   tab.press("escape")
   expect not tab.is_visible("How to exist")
 }

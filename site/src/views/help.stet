@@ -27,6 +27,13 @@ pub view Help(on.close) {
       <dd>
         "A certificate lasts for its stated days, starting the day after it's issued, and can be used again and again. Its carbon copy fades with it, so any mistake can be waited out."
       </dd>
+      <dt>"Make a career of it"</dt>
+      <dd>
+        "“New case” offers a career: five cases on one tin of biscuits. Head Office sends 20 as each case opens, and leftovers carry on. Every day that you use or lose eats one, even the day that you're paid. Page two costs 4, and needs 5 in the tin. A restart is free, but what's eaten stays eaten."
+      </dd>
+      <dd>
+        "If a move empties the tin and doesn't get you paid, the staff go home and the career is over. Win all five, and you score the biscuits left. A single case has no tin and can't be lost, and opening one puts your career aside until you resume it."
+      </dd>
     </dl>
     <footer><button class="primary" on.click={on.close()}>"Understood"</button></footer>
   </dialog.Dialog>

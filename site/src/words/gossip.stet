@@ -58,7 +58,7 @@ pub table duty(classification: Classification) -> Str {
   :wetland   => "Bird count. A moorhen is sitting on the Send button."
 }
 
-fn diary_entries(classification: Classification) -> List<Str> {
+fn diary_entries(classification: Classification, has_tin: Bool) -> List<Str> {
   match classification {
     :office => [
       "Maureen has checked, and we are all still here.",
@@ -93,7 +93,11 @@ fn diary_entries(classification: Classification) -> List<Str> {
       "Maureen is abbess. Little has changed.",
       "The water cooler has begun to produce a strong dark ale.",
       "Pilgrims have come to see the paper jam.",
-      "We have renounced the biscuits, which had run out.",
+      if has_tin {
+        "We have renounced the biscuits, except once a day."
+      } else {
+        "We have renounced the biscuits, which had run out."
+      },
       "Reply All is now a mortal sin.",
     ]
     :wetland => [
@@ -110,8 +114,14 @@ fn diary_entries(classification: Classification) -> List<Str> {
 
 pub const last_diary_entry = "We are real again. Maureen has opened the good biscuits."
 
-pub fn diary(classification: Classification, day: Int) -> Text {
-  entries = diary_entries(classification)
+pub const farewell = "The tin is empty, and everyone has gone home. Clive got the lights."
+
+pub fn worry(biscuits: Int) -> Text {
+  "Maureen is worried. She has counted the tin twice, and still makes it {biscuits}."
+}
+
+pub fn diary(classification: Classification, day: Int, has_tin: Bool) -> Text {
+  entries = diary_entries(classification, has_tin)
   entries[(day - 1).floor_mod(entries.size)]
 }
 
