@@ -27,7 +27,7 @@ h1 { margin: 0; font: italic 700 24px/1.2 var(--font-heading); color: inherit }
 /* This wraps within itself, so that a warning doesn't move the buttons. */
 .standing { display: flex; flex: 1 1 320px; flex-wrap: wrap; align-items: center; gap: 0 14px }
 .rations { display: flex; flex-wrap: wrap; align-items: center; gap: 0 14px; width: 100% }
-.career { margin: 0; font: 13px var(--typewriter) }
+.career { margin: 0; font-size: 13px }
 .biscuits { display: flex; align-items: center; gap: 5px; margin: 0; font: 700 14px/22px var(--typewriter); color: #f2c96b }
 
 .case-number { margin: 0; font: 14px var(--typewriter) }

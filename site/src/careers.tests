@@ -268,7 +268,7 @@ test "a career that's one biscuit short is over, also after a reload" {
     expect tab.texts(css(".newest h3")) == ["Licence to Staple"]
     expect standing(tab)
       == ["Case 4253", "Day 6, Monday", "Career 253, case 1 of 5", "0 biscuits left"]
-    expect tab.texts(css(".outcome")) == ["The tin ran out before anyone was paid."]
+    expect tab.texts(css(".outcome")) == ["The tin ran out before this case was won."]
     tab.click("Payroll")
     check_case_is_closed(tab)
     tab.reload()
@@ -381,4 +381,11 @@ test "on a phone, the range of careers isn't hidden behind the dialog's buttons"
   start_career(tab, "1000")
   range = tab.bounding_box(role(:alert))
   expect range.y > 0.0 and range.y + range.height <= tab.bounding_box(css("dialog footer")).y
+}
+
+test "nothing that can be clicked or typed breaks a career that's near its end" {
+  set_time_limit(120s)
+  tab = open_tab("/")
+  load_career(tab, 253, [14], case_for(4253).route[..5])
+  tab.run_random_steps(80)
 }

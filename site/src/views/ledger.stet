@@ -13,7 +13,7 @@ pub view Ledger(career: Career, on.new_career) {
       if career.score() is some(score) {
         "Your score is " <b>{score}</b> ", for the {wording.biscuits(score)} left."
       } else {
-        "The tin ran out before anyone was paid."
+        "The tin ran out before this case was won."
       }
     </p>
     <dl>
