@@ -72,11 +72,19 @@ Most of the claims are in site/src/rules, where regulations.stet and history.ste
 - **Winning ages nothing.** A finished game's date is the date on its Payslip, and the winning move leaves every earlier certificate with the days that it had.
 - **Secrets wait to be revealed.** A try's notes are exactly the insisted answers that a rejection named or that a friend's department has. A loophole or a favour is worded the same whichever answer is the secret one. Carrying notes over a restart, and that nothing else on the screen gives one away, are only tested.
 - **Every case has a route.** A case can't exist unless its route, played by the same rules as your moves, ends in reinstatement. That holds because the route is checked each time a case is made. The search for it isn't proved, and would panic if 1,000 drafts all failed. That the page has controls for the route's moves is only tested.
+- **The tin holds what was sent less what was eaten.** That's 20 for each case reached, and it's never below zero. A move eats one for each day that it uses or loses, the winning day included, as far as the tin goes. Page two eats 4, and is refused with fewer than 5. Restarts and ticked boxes eat nothing. Going on brings 20 and a blank case, and only after a win. No change to the save puts a biscuit back in an unfinished career, short of starting another. That each move is judged from the right case and day, and that a reload or a second tab counts it once, are only tested.
+- **A career that's over takes no more moves,** page twos or restarts, and a case that's won takes none either. It's lost exactly when the tin is empty and the case isn't won.
+- **A single case doesn't touch a career.** Opening one puts an unfinished career aside, nothing done there changes it, and resuming brings back just what was put aside. A single case refuses no step. That the page then shows only the career's notes and forms is only tested.
+- **No score is lowered or removed.** One changes only to what's left in a career that has won all five cases, and the winning move records it unless there's a better one. The ranking has every career won, with its best score, highest first and ties by the lower number.
+- **Page two's sheet counts the days of its whole route,** from the sheet's own day. Printing that as biscuits, and only in a career, is only tested.
 - **Page two has a way on from anywhere.** In any case, and after any moves short of winning, its route ends in reinstatement. If you've made just the moves that it last gave, however few, asking again gives you the rest of the same route, or one that pays sooner. Asked while you're on the official route, as you are on day 1, it pays no later than that. Its sheet has the first three of those moves, or all if there are fewer. Its search isn't proved to end or to find anything, but what it finds is checked on every call, and the fresh start that it falls back on is proved.
 
 ## What's only tested
 
 - Each of the 5,000 generated cases is found within 1,000 drafts. Each has circular demands, a contradiction, and a route that uses a friend and a classification, and has the rules and route that are pinned for it. The tests try 50 of them, and slow/every_case.sh tries them all.
+- Every career can be won, by following the official procedure, the longest of which takes 17 days. The tests try six careers, and slow/every_case.sh tries all 1,000.
+- Careers played at random agree with a model that takes biscuits out of a tin one at a time. Career 253 is won, lost, restarted and resumed through the page, and the warnings, the scores, the tin in each room and Maureen's worry are read back.
+- The board of eight fits at 1280 by 720. That's measured in three single cases and one career.
 - No string passes under a card that it doesn't join, each badge is in full view on just its own string, and no two strings run together. The board checks this as it lays each string, and would panic if it found no room. The tests measure it again for every pair of cards, and in cases drawn at random, and slow/every_case.sh does so in every case. Four cases are measured in the page, at four widths.
 - The page has a control for each move in a route. Case 1 and five generated cases are played to the end through the page.
 - Each line of page two can be followed with the page's controls, and none is rejected. That's tried after random play in cases drawn at random. slow/every_case.sh follows it from day 1 in every case, asking after each move and after every three, and case 8435 is won that way through the page.
@@ -93,7 +101,7 @@ The pictures were checked by eye. No test listens to the sound.
 
 | In site/src | What's there |
 |-|-|
-| rules/ | The game, with no page in it. Start with review.stet and moves.stet |
+| rules/ | The game, with no page in it. Start with review.stet and moves.stet, and then career.stet and saved.stet |
 | words/ | Sentences about the rules, and the jokes |
 | game.stet | The state, which is replayed from the saved steps |
 | views/ | The fax, the pinboard, the folder and the dialogs |
@@ -101,4 +109,6 @@ The pictures were checked by eye. No test listens to the sound.
 
 A save holds a case's number and not its rules, so a change to the generator or the planner can scramble games in progress. The tests pin 50 whole cases as a warning, and slow/every_case.sh pins them all.
 
-The page uses Stet's look, icons, tabs and dialogs. It leaves extra/data_table, since the certificates' bars are a timeline with nothing to sort or filter. It leaves extra/zoomable and extra/panes, since the pictures are drawn to fit, and toasts, since every reply belongs on the fax.
+A career's save also holds what was eaten in each case, so that no change of rules can put a biscuit back.
+
+The page uses Stet's look, icons, tabs and dialogs, and extra/data_table for the scores. It leaves that table for the certificates' bars, which are a timeline, and for the endings, which are short lists of figures. It leaves extra/zoomable and extra/panes, since the pictures are drawn to fit, and toasts, since every reply belongs on the fax.
