@@ -6,7 +6,7 @@ import ./bureaucracy { Bureaucracy }
 import ./calendar
 import ./classifications { Classification }
 import ./departments { Department }
-import ./history { begins_with, goes_on, leads_to }
+import ./history { begins_with, leads_to }
 import ./moves { Move, Reply, is_fair, play }
 import ./regulations { is_in_order }
 import ./review { Objection }
@@ -130,10 +130,7 @@ fn Correspondence.resend_page_two(edit self, bureaucracy: Bureaucracy, lines: [M
   for at, move in lines {
     invariant leads_to(bureaucracy, @moves + lines[..at], ending)
 
-    spec before = ending
     play(edit ending, bureaucracy, move)
-    proof goes_on(bureaucracy, @moves + lines[..at], before, move, ending)
-    prove @moves + lines[..at + 1] == @moves + lines[..at] + [move]
   }
 
   days = ending.days_spent() - @branch.days_spent()

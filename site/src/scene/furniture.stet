@@ -32,7 +32,9 @@ pub view Sign(words: Str, is_reinstated: Bool) {
   </g>
 }
 
-pub view Chair() { <rect x="535" y="114" width="62" height="60" rx="12" fill="#3c4046"/> }
+pub view Chair() {
+  <rect x="535" y="114" width="62" height="60" rx="12" fill="#3c4046"/>
+}
 
 pub view Desk(is_paid: Bool) {
   <g transform="translate(500 166)">

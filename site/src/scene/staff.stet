@@ -2,9 +2,9 @@
 import ../rules/classifications { Classification }
 
 pub table Mood | mouth: Literal {
-  calm | "M-4 12 h8"
-  paid | "M-7 10 Q0 20 7 10 Z"
-  worried | "M-7 15 Q0 6 7 15 Z"
+  calm         | "M-4 12 h8"
+  paid         | "M-7 10 Q0 20 7 10 Z"
+  worried      | "M-7 15 Q0 6 7 15 Z"
 }
 
 pub view Maureen(classification: Classification, mood: Mood) {
@@ -132,11 +132,5 @@ view Face(skin: Literal, mood: Mood) {
   <g class="eyes" fill="#221c1c">
     <circle cx="-7" cy="-1" r="1.9"/><circle cx="7" cy="-1" r="1.9"/>
   </g>
-  <path
-    d={mood.mouth}
-    fill="#fff"
-    stroke="#6b3a2c"
-    stroke-width="1.8"
-    stroke-linecap="round"
-  />
+  <path d={mood.mouth} fill="#fff" stroke="#6b3a2c" stroke-width="1.8" stroke-linecap="round"/>
 }

@@ -26,7 +26,11 @@ pub view Ledger(career: Career, on.new_career) {
     </dl>
     // These appear where the Fax button was, so they mustn't take the rest of a double click.
     <div class="row">
-      <button class="primary" disabled={game.is_printing} on.click={game.start_career(career.number)}>
+      <button
+        class="primary"
+        disabled={game.is_printing}
+        on.click={game.start_career(career.number)}
+      >
         "Play career {career.number} again"
       </button>
       <button disabled={game.is_printing} on.click={on.new_career()}>"New career"</button>
