@@ -45,6 +45,12 @@ Where the brief is silent:
 - A single case has no tin, and no way to lose. The "official procedure" is the route that came with the case, and needn't be the shortest. The ending says whether you matched or beat it, and nothing in the game may suggest that it can't be beaten.
 - At 1280 by 720 the whole pinboard and its legend are in view. The picture of the room shrinks to make way for it.
 
+Maureen's opinion:
+
+- Just above the Fax button, on every form, Maureen pencils the mistakes that a clerk would name if it were faxed today, in a rejection's words and order. She never objects to a form that would be approved, and each mistake that she names is real.
+- She knows only what you do. She says nothing of an insisted answer until it's in your notes, so a form in which she can't see anything wrong can still bounce for that, and only for that.
+- Her reading changes nothing: no tick, fax, note, date or biscuit. A form that she objects to is sent as any other is.
+
 In a career:
 
 - Careers are numbered 0 to 999. Career 253 is cases 4253, 5253, 6253, 7253 and 8253, in that order, and each starts from day 1 with no notes. Every career can be won.
@@ -53,6 +59,7 @@ In a career:
 - Page two costs 4, and needs 5 in the tin. Its advice takes no account of the tin. Its sheet says what its whole route would eat from that day, not counting the 4.
 - A restart keeps your notes, and neither costs nor brings biscuits. A case that's won can't be retried or restarted.
 - A move that empties the tin and doesn't get you paid loses the career. Its reply is printed and the date moves on. Winning on the last biscuit counts. A career that's over takes no more moves, page twos or restarts.
+- When a career ends, won or lost, its end is brought into view, in place of the fax's reply.
 - The end lists what was eaten in each case reached. Winning all five scores the biscuits left. "New case" lists each career's best score, highest first and ties by the lower number, and nothing lowers or removes one.
 - Opening a single case puts an unfinished career aside, to be resumed as it stood. Nothing carries from one to the other. A career that's over isn't kept, though its score is.
 - Starting a career shreds an unfinished one, even of the same number, and starting or resuming one shreds a single case. "New case" says which beforehand. It doesn't warn of a single case that's won, or that has no step, note or ticked box.
