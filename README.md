@@ -118,4 +118,4 @@ A save holds a case's number and not its rules, so a change to the generator or 
 
 A career's save also holds what was eaten in each case, so that no change of rules can put a biscuit back.
 
-The page uses Stet's look, icons, tabs and dialogs, and extra/data_table for the scores. It leaves that table for the certificates' bars, which are a timeline, and for the endings, which are short lists of figures. It leaves extra/zoomable and extra/panes, since the pictures are drawn to fit, and toasts, since every reply belongs on the fax.
+The page uses Stet's look, icons, tabs and dialogs. It leaves extra/data_table, since importing that makes the page opt out of a safety check (markup.attribute_text), even with rows of our own, and package.stet forbids that opt-out. So the scores are a plain table. It leaves extra/zoomable and extra/panes, since the pictures are drawn to fit, and toasts, since every reply belongs on the fax.

@@ -1,5 +1,4 @@
 // The best score in each career that has been won.
-import fields
 import json { Json }
 import ./career { CareerNumber }
 
@@ -8,8 +7,6 @@ pub type Scores { pub readonly best: Map<CareerNumber, Int> = Map() }
 pub Scores is Json
 
 pub data Score { career: CareerNumber, biscuits: Int }
-
-pub Score is fields.Fields
 
 pub fn Scores.new() -> Scores { Scores {} }
 

@@ -24,8 +24,5 @@ h3 { margin: 0; font: 700 19px/1.2 var(--font-heading) }
 .resume { display: flex; flex-wrap: wrap; align-items: center; gap: 4px 12px }
 .resume p { flex: 1 1 240px }
 
-section :global(:is(th, td)) { height: 30px; padding: 4px 10px; background: #fffdf7 }
-section :global(:is(th, td):first-child) { text-align: start }
-
 /* Restart and Cancel stay in reach under a long list of scores. */
 footer { position: sticky; bottom: -24px; z-index: 3; margin-block: 4px -12px; padding-block: 12px; background: var(--paper) }

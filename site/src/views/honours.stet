@@ -1,15 +1,18 @@
-// The careers that have been won, each with its best score.
-import extra/data_table
+// The careers that have been won, each with its best score. This is a plain table, since importing
+// extra/data_table makes the page opt out of a safety check.
 import ../game
 
-// The order is one of the game's rules, so it can't be changed here.
-const columns = [
-  data_table.column("career", "Career won", sortable: false),
-  data_table.column("biscuits", "Best score", sortable: false, numeric: true),
-]
-
 pub view Honours() {
-  live table = data_table.table(game.ranking, it => "{it.career}", columns, is_paged: false)
-
-  <data_table.Table table={@table} label="Careers won" cards={false} style.max-height="13rem"/>
+  <div class="honours" role="region" aria-label="Careers won" tabindex="0">
+    <table aria-label="Careers won">
+      <thead>
+        <tr><th scope="col">"Career won"</th><th scope="col" class="number">"Best score"</th></tr>
+      </thead>
+      <tbody>
+        for score in game.ranking key score.career {
+          <tr><td>"{score.career}"</td><td class="number">"{score.biscuits}"</td></tr>
+        }
+      </tbody>
+    </table>
+  </div>
 }
