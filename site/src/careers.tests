@@ -1,18 +1,12 @@
 // Plays careers through the page.
 import test_tabs { BrowserTab, css, open_tab, role, wait }
 import ./helpers {
-  become, befriend, check_board_fits, date, load_career, make_move, open_by_number, paid_page_two,
-  press, restart, saved_game, send, start_career, tin, wait_days,
+  become, befriend, career_253, check_board_fits, date, load_career, make_move, open_by_number,
+  paid_page_two, press, restart, saved_game, send, start_career, tin, wait_days,
 }
 import ./rules/generator { CaseNumber, case_for }
 
 with test_tabs
-
-fn career_253() -> BrowserTab {
-  tab = open_tab("/")
-  start_career(tab, "253")
-  tab
-}
 
 fn standing(tab: BrowserTab) -> List<Text> { tab.texts(css(".standing p")) }
 

@@ -1,7 +1,7 @@
 // Steps and questions that the tests share.
 import json
 import random { Rng }
-import test_tabs { BrowserTab, css, wait }
+import test_tabs { BrowserTab, css, open_tab, wait }
 import ./rules/branch { Branch, Form }
 import ./rules/bureaucracy { Bureaucracy, Desk }
 import ./rules/correspondence { Step }
@@ -198,6 +198,12 @@ pub fn start_career(tab: BrowserTab, number: Str) {
   tab.click("New case")
   tab.type("Or start a career by its number", number)
   press(tab, "Start")
+}
+
+pub fn career_253() -> BrowserTab {
+  tab = open_tab("/")
+  start_career(tab, "253")
+  tab
 }
 
 // What's shown beside the date.

@@ -64,6 +64,7 @@ test "the help opens and closes" {
     "only if at least one half is on your form or a valid enclosure",
   )
   expect tab.has_text(css("dialog"), "five cases on one tin of biscuits")
+  expect tab.has_text(css("dialog"), "Maureen pencils what a clerk would say")
   tab.press("escape")
   expect not tab.is_visible("How to exist")
 }

@@ -38,8 +38,14 @@ input { flex: none; margin: 0 }
 .nothing { padding: 3px 8px; font-size: 12px; color: var(--soft-ink) }
 .carbon-copy { color: var(--biro); background: #e4e9f8 }
 
-.pencil { font: italic 14px/1.25 var(--font-heading); color: var(--biro) }
+.pencil, .opinion { font: italic 14px/1.25 var(--font-heading); color: var(--biro) }
 .lacking { color: var(--stamp) }
 .waived { color: var(--approved) }
+
+.opinion { display: grid; gap: 2px; padding-inline-start: 9px; border-inline-start: 3px solid }
+.opinion .caption { color: var(--soft-ink) }
+.opinion ul { display: grid; gap: 2px; margin: 0; padding-inline-start: 16px }
+.opinion li { margin: 0 }
+.bounces { border-color: var(--stamp) }
 
 button { justify-self: stretch; min-height: 42px; margin-top: 3px; font-size: 15px; font-weight: 700 }

@@ -5,6 +5,7 @@ import ../rules/answers { Topic }
 import ../rules/bureaucracy { Desk, Rule }
 import ../rules/departments { Department }
 import ../rules/moves { copy_recipient, days_granted }
+import ../rules/opinion
 import ../words/wording
 import ./emblems
 
@@ -30,6 +31,7 @@ pub view Application(desk: Desk) {
       if rule.demand is :approval(issuer) { <Enclosure desk={desk} rule={rule} issuer={issuer}/> }
     }
     <CarbonCopies reader={@department}/>
+    <Opinion desk={desk}/>
     <button class="primary" aria-disabled={game.is_printing}>
       "Fax it to {@department.label}"
     </button>
@@ -147,4 +149,24 @@ view CarbonCopies(reader: Department) {
       </p>
     }
   }
+}
+
+// What Maureen makes of the form that the Fax button would send.
+view Opinion(desk: Desk) {
+  live form = game.paperwork.form(game.branch, desk)
+  live mistakes = opinion.mistakes(desk, game.branch, @form, game.notes)
+
+  <div class="opinion" class.bounces={not @mistakes.is_empty()} role="status">
+    <p class="caption">"Maureen's opinion"</p>
+    if @mistakes.is_empty() {
+      <p>"I can't see anything wrong with it."</p>
+    } else {
+      <p>"This will bounce. They'll say:"</p>
+      <ul>
+        for i, mistake in @mistakes key i {
+          <li>{wording.objection(mistake, game.branch.certificates, game.branch.today)}</li>
+        }
+      </ul>
+    }
+  </div>
 }

@@ -138,9 +138,17 @@ test "until it's revealed, an insisted answer is named no more than the others" 
   expect tab.is_visible("Census waives its rule about Staff.")
   expect mentions(tab, :staff) == [0, 0, 0]
 
-  // The rejection says what was declared and what's wanted, and the form gets a note.
+  // Nor does Maureen let it slip, whichever box is ticked.
+  tab.click("Census")
+  for answer in Topic.staff.answers() {
+    tab.click(answer.label)
+    expect mentions(tab, :staff) == [1, 1, 1]
+  }
+
+  // The rejection says what was declared and what's wanted, the form gets a note, and Maureen
+  // objects to sending it again.
   send(tab, "Census", ["Migratory"])
-  expect mentions(tab, :staff) == [1, 3, 2]
+  expect mentions(tab, :staff) == [1, 4, 2]
 }
 
 test "every answer has room in its box, whatever the window's width" {

@@ -27,6 +27,10 @@ pub view Help(on.close) {
       <dd>
         "A certificate lasts for its stated days, starting the day after it's issued, and can be used again and again. Its carbon copy fades with it, so any mistake can be waited out."
       </dd>
+      <dt>"Let Maureen read it first"</dt>
+      <dd>
+        "Just above the Fax button, Maureen pencils what a clerk would say to your form today. It takes no day and no biscuit, and you can fax it anyway. She's never wrong about a mistake, but she doesn't know what a department insists on until a rejection or a friend has told you."
+      </dd>
       <dt>"Make a career of it"</dt>
       <dd>
         "“New case” offers a career: five cases on one tin of biscuits. Head Office sends 20 as each case opens, and leftovers carry on. Every day that you use or lose eats one, even the day that you're paid. Page two costs 4, and needs 5 in the tin. A restart is free, but what's eaten stays eaten."
