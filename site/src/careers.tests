@@ -272,6 +272,44 @@ test "a career that's one biscuit short is over, also after a reload" {
   expect tab.count(css("dialog table")) == 0
 }
 
+fn is_in_view(tab: BrowserTab, selector: Str, height: Int) -> Bool {
+  box = tab.bounding_box(css(selector))
+  box.y > -1.0 and box.y + box.height < F64(height) + 1.0
+}
+
+test "on a phone, the fax that loses a career brings its end into view" {
+  set_time_limit(120s)
+  tab = career_253()
+  tab.resize(390, 760)
+  wait_days(tab, 19)
+  send(tab, "Payroll")
+  expect tab.texts(css(".ledger h2")) == ["The staff have gone home."]
+  expect is_in_view(tab, ".ledger", 760)
+
+  // The next career's replies are brought into view as usual.
+  press(tab, "Play career 253 again")
+  send(tab, "Payroll")
+  expect is_in_view(tab, ".newest .stamp", 760)
+}
+
+test "a career's end comes into view in any window, however it ends, and after a reload" {
+  set_time_limit(120s)
+  (width, height) = each((390, 760), (700, 320), (900, 700), (1280, 720))
+  route = case_for(8253).route
+  last_move = each(route[route.size - 1], :wait, :befriend(:payroll))
+  tab = open_tab("/")
+  tab.resize(width, height)
+  load_career(tab, 253, [20, 20, 20, 20, 19], route[..route.size - 1])
+  make_move(tab, last_move)
+  expect tab.count(css(".ledger.lost")) == if last_move is :send(_) { 0 } else { 1 }
+  for _ in 0..2 {
+    expect is_in_view(tab, ".ledger h2", height)
+    expect height < 700 or is_in_view(tab, ".ledger", height)
+    tab.reload()
+    wait(1s)
+  }
+}
+
 test "a career's last board fits at 1280 by 720, even under both warnings" {
   set_time_limit(120s)
   tab = open_tab("/")

@@ -35,6 +35,7 @@ pub live notes = secrets(@bureaucracy).filter(note => @noted.has(note))
 
 pub live is_single_under_way = @career is none and @can_move and not @dossier.is_blank()
 pub live is_lost = @career?.is_lost() else false
+pub live is_career_over = @career?.is_over() else false
 pub live can_move = not @branch.is_reinstated() and not @is_lost
 pub live is_printing = print.running
 pub live is_opening = @is_printing and @dossier.steps.is_empty()
@@ -107,6 +108,8 @@ action print() {
   restart if running
 
   Window.scroll("roll", 0, 0)
-  Window.scroll_into_view("machine")
+
+  // The end of a career brings itself into view instead.
+  if not @is_career_over { Window.scroll_into_view("machine") }
   await sleep(printing_time)
 }

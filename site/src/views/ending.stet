@@ -6,11 +6,10 @@ import ../words/wording
 pub view Ending(pay_day: Int, on.new_case) {
   live declared = game.branch.certificates.flat_map(certificate => certificate.answers)
   live untruths = Set.of(@declared.filter(answer => answer != answer.topic.truth())).size
-  live ends_career = game.career?.is_over() else false
 
   <section class="ending" aria-label="Reinstatement">
     <p class="caption">"Head Office regrets to confirm"</p>
-    <h2 tabindex="-1" autofocus={not @ends_career}>"You exist."</h2>
+    <h2 tabindex="-1" autofocus={not game.is_career_over}>"You exist."</h2>
     <p class="verdict">
       "Branch 114 was reinstated on day {pay_day}, as {game.branch.classification.label}."
     </p>
@@ -27,7 +26,7 @@ pub view Ending(pay_day: Int, on.new_case) {
     // click.
     if game.career is some(career) {
       <p class="leftovers">"{wording.biscuits(career.tin())} left in the tin."</p>
-      if not @ends_career {
+      if not game.is_career_over {
         <button class="primary" disabled={game.is_printing} on.click={game.go_on()}>
           "Next case, with {ration} more biscuits"
         </button>

@@ -4,9 +4,15 @@ import ../rules/career { Career, case_in }
 import ../words/wording
 
 pub view Ledger(career: Career, on.new_career) {
-  <section class="ledger" class.lost={career.is_lost()} aria-label="End of career">
+  // In a window that's too short for all of it, the heading is what has to be seen.
+  task come_into_view {
+    Window.scroll_into_view("ledger")
+    Window.scroll_into_view("ledger-heading")
+  }
+
+  <section id="ledger" class="ledger" class.lost={career.is_lost()} aria-label="End of career">
     <p class="caption">"Career {career.number} is over"</p>
-    <h2 tabindex="-1" autofocus>
+    <h2 id="ledger-heading" tabindex="-1" autofocus>
       if career.is_lost() { "The staff have gone home." } else { "You exist, five times over." }
     </h2>
     <p class="outcome">
