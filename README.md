@@ -10,7 +10,7 @@ It's written in Stet, whose pages are experimental. It has been tried only in Ch
 
 ## How to play
 
-Get a Payslip out of Payroll in as few days as you can. Choose a department on the pinboard to see its form. Each day you can fax a form, befriend a clerk, have the branch reclassified, or wait. If you're stuck, ask for page two, which takes no time and shows the next three steps.
+Get a Payslip out of Payroll in as few days as you can. Choose a department on the pinboard to see its form. Each day you can fax a form, befriend a clerk, have the branch reclassified, or wait. Maureen pencils her opinion of a form before you fax it. If you're stuck, ask for page two, which takes no time and shows the next three steps.
 
 Case 1 is written by hand. Cases 4000 to 8999 are generated, and the first digit is the number of departments. A number always gives the same case, so you can pass one to a friend. The game is saved in your browser, half-filled forms and all.
 
@@ -59,7 +59,7 @@ In a career:
 - Page two costs 4, and needs 5 in the tin. Its advice takes no account of the tin. Its sheet says what its whole route would eat from that day, not counting the 4.
 - A restart keeps your notes, and neither costs nor brings biscuits. A case that's won can't be retried or restarted.
 - A move that empties the tin and doesn't get you paid loses the career. Its reply is printed and the date moves on. Winning on the last biscuit counts. A career that's over takes no more moves, page twos or restarts.
-- When a career ends, won or lost, its end is brought into view, in place of the fax's reply.
+- When a career ends, won or lost, its end is brought into view, as it is after a reload. On a phone the last reply is then above it, out of view.
 - The end lists what was eaten in each case reached. Winning all five scores the biscuits left. "New case" lists each career's best score, highest first and ties by the lower number, and nothing lowers or removes one.
 - Opening a single case puts an unfinished career aside, to be resumed as it stood. Nothing carries from one to the other. A career that's over isn't kept, though its score is.
 - Starting a career shreds an unfinished one, even of the same number, and starting or resuming one shreds a single case. "New case" says which beforehand. It doesn't warn of a single case that's won, or that has no step, note or ticked box.
@@ -78,6 +78,7 @@ Most of the claims are in site/src/rules, where regulations.stet and history.ste
 - **A move does only what it says.** Your friend or classification changes only by the move that chooses it, and to the one that you chose. Until you win, a move takes you to the next day that your classification doesn't lose. The game stands where its steps lead, played in order from day 1. Saving those steps is only tested.
 - **Winning ages nothing.** A finished game's date is the date on its Payslip, and the winning move leaves every earlier certificate with the days that it had.
 - **Secrets wait to be revealed.** A try's notes are exactly the insisted answers that a rejection named or that a friend's department has. A loophole or a favour is worded the same whichever answer is the secret one. Carrying notes over a restart, and that nothing else on the screen gives one away, are only tested.
+- **Maureen is never wrong about a mistake, and tells no secret.** She names none in a form that would be approved. Her list is a rejection's, in its order, less only the insisted answers that aren't in the notes that she's given. She names the same mistakes whichever answer is the secret one, or if there's none. Giving her your notes and the form that would be faxed today, and the English, are only tested.
 - **Every case has a route.** A case can't exist unless its route, played by the same rules as your moves, ends in reinstatement. That holds because the route is checked each time a case is made. The search for it isn't proved, and would panic if 1,000 drafts all failed. That the page has controls for the route's moves is only tested.
 - **The tin holds what was sent less what was eaten.** That's 20 for each case reached, and it's never below zero. A move eats one for each day that it uses or loses, the winning day included, as far as the tin goes. Page two eats 4, and is refused with fewer than 5. Restarts and ticked boxes eat nothing. Going on brings 20 and a blank case, and only after a win. No change to the save puts a biscuit back in an unfinished career, short of starting another. That each move is judged from the right case and day, and that a reload or a second tab counts it once, are only tested.
 - **A career that's over takes no more moves,** page twos or restarts, and a case that's won takes none either. It's lost exactly when the tin is empty and the case isn't won.
@@ -91,6 +92,8 @@ Most of the claims are in site/src/rules, where regulations.stet and history.ste
 - Each of the 5,000 generated cases is found within 1,000 drafts. Each has circular demands, a contradiction, and a route that uses a friend and a classification, and has the rules and route that are pinned for it. The tests try 50 of them, and slow/every_case.sh tries them all.
 - Every career can be won, by following the official procedure, the longest of which takes 17 days. The tests try six careers, and slow/every_case.sh tries all 1,000.
 - Careers played at random agree with a model that takes biscuits out of a tin one at a time. Career 253 is won, lost, restarted and resumed through the page, and the warnings, the scores, the tin in each room and Maureen's worry are read back.
+- Maureen's opinion is read back in case 4253, as boxes are ticked and days pass. In eight cases drawn at random, each form is ticked at random and faxed, and the reply is compared with what she said. Reading every form leaves the save as it was, and the compiler does check that a view changes nothing as it's drawn.
+- A career's end is in view once it's won or lost. That's measured in four sizes of window.
 - The board of eight fits at 1280 by 720. That's measured in three single cases and one career.
 - No string passes under a card that it doesn't join, each badge is in full view on just its own string, and no two strings run together. The board checks this as it lays each string, and would panic if it found no room. The tests measure it again for every pair of cards, and in cases drawn at random, and slow/every_case.sh does so in every case. Four cases are measured in the page, at four widths.
 - The page has a control for each move in a route. Case 1 and five generated cases are played to the end through the page.
