@@ -67,25 +67,37 @@ In a career:
 
 ## What's proved
 
-Most of the claims are in site/src/rules, where regulations.stet and history.stet say what their terms mean. They hold for any bureaucracy, branch and form, in calls that return. No claim says what the page draws.
+These hold for any bureaucracy, branch and form, unless the code panics or never finishes. The claims are mostly in site/src/rules, where regulations.stet and history.stet define their terms.
 
-- **Rejections are honest and complete.** Each reason is a requirement that applied to you that day and that your form failed. Every such requirement is listed, except that of several contradictions just one is. A form that fails none is approved, and only Payroll's approval reinstates you.
-- **A rejection stays true of its day.** Each one on the fax is dated the day that its form was sent, and has that day's reasons. A move adds its own reply, and alters no earlier sheet. Given that date, the day on which a certificate is said to have run out is right. Passing it that date, and the English, are only tested.
-- **You fax what you chose.** A form has the answers that you picked for that department, and the enclosures that you've picked since it last approved a form, while they're valid. Changing one box changes no other, and a rejection changes none of your choices. It never encloses a faded certificate. Wiring the boxes and the moves to those choices, saving them, and what an untouched box holds, are only tested.
-- **Certificates last as stated.** A clerk accepts one on each of its stated days and on no other. It states the department's usual days, or three more from a friend with extra ink, and no move alters or withdraws it.
-- **Ink looks faded exactly when no days are left.** It's then at most a fifth as strong as full ink, and otherwise at least half. It's full until its first day is over. Drawing it at that strength is only tested.
-- **Clerks know only what reached them, and blame you only for what you sent.** One half of a contradiction was on that very form or a valid enclosure. The other was too, or was on a valid carbon copy sent to that department. No form is approved with such a contradiction.
-- **A move does only what it says.** Your friend or classification changes only by the move that chooses it, and to the one that you chose. Until you win, a move takes you to the next day that your classification doesn't lose. The game stands where its steps lead, played in order from day 1. Saving those steps is only tested.
-- **Winning ages nothing.** A finished game's date is the date on its Payslip, and the winning move leaves every earlier certificate with the days that it had.
-- **Secrets wait to be revealed.** A try's notes are exactly the insisted answers that a rejection named or that a friend's department has. A loophole or a favour is worded the same whichever answer is the secret one. Carrying notes over a restart, and that nothing else on the screen gives one away, are only tested.
-- **Maureen is never wrong about a mistake, and tells no secret.** She names none in a form that would be approved. Her list is a rejection's, in its order, less only the insisted answers that aren't in the notes that she's given. She names the same mistakes whichever answer is the secret one, or if there's none. Giving her your notes and the form that would be faxed today, and the English, are only tested.
-- **Every case has a route.** A case can't exist unless its route, played by the same rules as your moves, ends in reinstatement. That holds because the route is checked each time a case is made. The search for it isn't proved, and would panic if 1,000 drafts all failed. That the page has controls for the route's moves is only tested.
-- **The tin holds what was sent less what was eaten.** That's 20 for each case reached, and it's never below zero. A move eats one for each day that it uses or loses, the winning day included, as far as the tin goes. Page two eats 4, and is refused with fewer than 5. Restarts and ticked boxes eat nothing. Going on brings 20 and a blank case, and only after a win. No change to the save puts a biscuit back in an unfinished career, short of starting another. That each move is judged from the right case and day, and that a reload or a second tab counts it once, are only tested.
-- **A career that's over takes no more moves,** page twos or restarts, and a case that's won takes none either. It's lost exactly when the tin is empty and the case isn't won.
-- **A single case doesn't touch a career.** Opening one puts an unfinished career aside, nothing done there changes it, and resuming brings back just what was put aside. A single case refuses no step. That the page then shows only the career's notes and forms is only tested.
-- **No score is lowered or removed.** One changes only to what's left in a career that has won all five cases, and the winning move records it unless there's a better one. The ranking has every career won, with its best score, highest first and ties by the lower number.
-- **Page two's sheet counts the days of its whole route,** from the sheet's own day. Printing that as biscuits, and only in a career, is only tested.
-- **Page two has a way on from anywhere.** In any case, and after any moves short of winning, its route ends in reinstatement. If you've made just the moves that it last gave, however few, asking again gives you the rest of the same route, or one that pays sooner. Asked while you're on the official route, as you are on day 1, it pays no later than that. Its sheet has the first three of those moves, or all if there are fewer. Its search isn't proved to end or to find anything, but what it finds is checked on every call, and the fresh start that it falls back on is proved.
+They share one gap: the proofs cover the rules, and not the page around them. Passing each click to the right rule just once, with the right case, day and notes, is only tested. So are saving, the English, and everything that's drawn.
+
+Forms and certificates:
+
+- **Rejections are honest and complete.** Each reason is a requirement that applied to you that day and that your form failed. Every such requirement is listed, except that only one contradiction is. A form that fails none is approved, and only Payroll's approval reinstates you.
+- **A rejection stays true of its day.** It's dated the day that you sent the form, and has that day's reasons. If it says when a certificate ran out, that day is right. No move alters an earlier sheet.
+- **Clerks know only what reached them, and blame you only for what you sent.** One half of a contradiction was on your form or a valid enclosure. The other was too, or was on a valid carbon copy sent to that department. No form is approved with such a contradiction.
+- **You fax what you chose.** An answer that you've changed stands until you change it again. An enclosure that you've chosen stands until you change it, it fades, or that department approves a form. Changing one box changes no other, a rejection changes none of your choices, and a faded certificate is never enclosed. What the other boxes hold is only tested. That includes an answer that was ticked already when you clicked it, which can change with your classification.
+- **Certificates last as stated.** A clerk accepts one on each of its stated days and on no other. It states the department's usual days, or three more from a friend with extra ink. No move alters or withdraws it.
+- **Ink is faded exactly when no days are left.** It's full until its first day is over, at least half strength while it's valid, and at most a fifth after that.
+- **Secrets wait to be revealed.** Your notes gain an insisted answer exactly when a rejection names it or you befriend that department's clerk. A loophole or a favour is worded the same whichever answer is the secret one. Page two may still tell you to give that answer.
+- **Maureen is never wrong about a mistake, and tells no secret.** She names none in a form that would be approved. She finds what a clerk would, except for insisted answers that aren't in your notes, so a form that she passes can still bounce. She names the same mistakes whatever those answers are. That the rejection then has the same order, and picks the same contradiction, is only tested.
+
+Moves and routes:
+
+- **A move does only what it says.** Your friend or classification changes only when you choose one, and to the one that you chose. Until you win, a move takes you to the next day that your classification doesn't lose. The game is always the result of your moves, played in order from day 1.
+- **Winning ages nothing.** A finished game's date is the date on its Payslip, and every earlier certificate keeps the days that it had.
+- **Every case has a route.** This is checked each time a case is made, by playing its route under the same rules as your moves. That the search finds one is only tested, and it would panic if 1,000 drafts all failed.
+- **Page two has a way on from anywhere.** After any moves short of winning, its route ends in reinstatement. The route may be long, and in a career the tin may run out first. What its search finds is checked on every call, and the fresh start that it falls back on is proved to work.
+- **Page two doesn't lead you in circles.** If you've made only the moves that it last gave, asking again gives the rest of that route, or one that pays sooner. If you're on the official route, as you are on day 1, it pays no later than that.
+- **Page two's sheet matches its route.** It has the next three moves, or all if there are fewer, and counts the days that the whole route takes from there.
+
+Careers:
+
+- **The tin holds what was sent less what was eaten,** and never less than nothing. Going on to the next case needs a win, and brings 20 biscuits and a blank case. Nothing that's saved puts a biscuit back, short of starting another career. If the browser can't save, a reload does go back to the last save.
+- **Each thing costs what it says.** A move eats one biscuit for each day that it uses or loses, the winning day included, until the tin is empty. Page two eats 4, and is refused with fewer than 5. Restarts and ticked boxes eat nothing.
+- **A career is lost exactly when the tin is empty and the case isn't won.** A career that's over, or its case once that's won, takes no more moves, page twos or restarts.
+- **A single case doesn't touch a career.** Opening one puts an unfinished career aside, nothing done there changes it, and resuming brings it back as it stood. A single case refuses no move or page two.
+- **No play lowers or removes a score.** Winning all five cases records the biscuits left, unless that career has a better score, and nothing else changes one. The list has every career won, highest first and ties by the lower number. A save that can't be read does lose them all.
 
 ## What's only tested
 
