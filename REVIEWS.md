@@ -8,7 +8,7 @@ Three small bugs, all in the page. I found none in the rules, the tin or Maureen
 
 All of it was in Chromium, and a phone means its mobile emulation, with touch.
 
-- 195 games at random through the page, in 60 cases and about 5,000 moves, with reloads and restarts. A separate model checked each reply, Maureen's list, the date, the tin and the days left. They all agreed.
+- 195 games at random through the page, drawn from 60 cases, about 5,000 moves in all, with reloads and restarts. A separate model checked each reply, Maureen's list, the date, the tin and the days left. They all agreed.
 - Losing a career by each kind of move, and winning one, in eight sizes of window.
 - Double taps on "New case", double clicks on "Retry this case", two tabs, resuming a career, full storage, a save cut short, and odd case and career numbers.
 - The costliest case to generate (8047), and games of 2,000 moves. No load took over 1.4 s, and no move or page two over 0.2 s.
@@ -23,7 +23,7 @@ All of it was in Chromium, and a phone means its mobile emulation, with touch.
 2. **On a phone, a win makes the page too wide, and the first tap on "Next case" misses.**
    - Input: at 390 by 760, win case 4253 of career 253. Swipe down to the foot of the page, and tap "Next case, with 20 more biscuits".
    - Right: the page still fits the phone, and the tap opens case 5253.
-   - Seen: the page is 465 wide after the win, and slides sideways. The finger comes down on the button, but the page jumps by 147 pixels and the click lands on "Requests for page two". The button is then below the screen, and works only after another scroll.
+   - Seen: the page is 465 wide after the win, and slides sideways. The finger comes down on the button, but the page jumps by 147 pixels and the click lands on "Requests for page two". The button is then below the screen.
    - It's the same at 360, 412 and 430 wide. It doesn't happen with reduced motion.
 3. **A reload doesn't always bring a career's end into view.**
    - Input: at 390 by 760, in career 253, wait 19 times and fax Payroll. Scroll up to read the last reply, and reload.
