@@ -1,6 +1,9 @@
 import test_tabs { BrowserTab, css, open_tab }
-import ../helpers { date, get_as_far_as_drains, newest_certificate, objections, press, send }
+import ../helpers {
+  become, date, get_as_far_as_drains, load, newest_certificate, objections, press, restart, send,
+}
 import ../rules/answers { Topic }
+import ../rules/branch { Form }
 
 with test_tabs
 
@@ -59,6 +62,55 @@ test "a restart in another tab clears this tab's forms too" {
   other.click("New case")
   other.click("Restart case 1, keeping my notes")
   expect tab.is_checked("Three")
+}
+
+test "a faxed answer outlasts a new classification and a reload, but not a restart" {
+  tab = open_tab("/")
+  become(tab, "a ship")
+  send(tab, "Maps", if each(false, true) { ["At sea"] } else { [] })
+  become(tab, "an office")
+  for _ in 0..2 {
+    tab.click("Maps")
+    expect date(tab) == "Day 5, Friday" and tab.is_checked("At sea")
+    tab.reload()
+  }
+
+  restart(tab, 1)
+  tab.click("Maps")
+  expect tab.is_checked("Swindon")
+}
+
+test "an answer that was clicked while it was ticked, or was rejected, doesn't give way to an oath" {
+  tab = open_tab("/")
+  tab.click("Maps")
+  expect tab.is_checked("Swindon")
+  if each(true, false) {
+    tab.click("Swindon")
+  } else {
+    send(tab, "Maps")
+    expect objections(tab) == ["No valid Proof of Existence from Registry was enclosed."]
+  }
+
+  become(tab, "a ship")
+  tab.click("Maps")
+  expect tab.is_checked("Swindon")
+  expect tab.texts(css(".opinion li"))
+    == ["Your classification obliges you to declare Whereabouts as “At sea”."]
+}
+
+test "an answer that's neither clicked nor faxed follows the classification" {
+  tab = open_tab("/")
+  become(tab, "a ship")
+  tab.click("Maps")
+  expect tab.is_checked("At sea") and tab.is_visible("I can't see anything wrong with it.")
+}
+
+test "a faxed answer stands in a save that has only the fax, and no ticks" {
+  tab = open_tab("/")
+  load(tab, 1, [:reclassify(:ship), :send(Form { department: :maps, answers: [:at_sea] })])
+  become(tab, "an office")
+  tab.click("Maps")
+  expect tab.is_checked("At sea")
 }
 
 // On day 4, Drains rejects a form for its answer. It encloses No. 1, though No. 2 is newer.
