@@ -31,7 +31,7 @@ Where the brief is silent:
 - A declaration reaches a department on the form, on an enclosed certificate, or on a carbon copy. A copy fades with its certificate, and doesn't count as an approval. A rejected form isn't kept.
 - A contradiction counts only if at least one half is on the form or a valid enclosure. The other may be there too, or on a valid carbon copy. Two copies that disagree only with each other reject nothing, and are never the contradiction that's named. Page two goes by the same rule.
 - A rejection lists every unmet requirement, but only one contradiction.
-- A form keeps its answers once it's been faxed, and a rejection changes nothing that you've filled in.
+- An answer is yours once you click it, even if it's ticked already, or once you fax its form, whether that's approved or rejected. It then stands until you change it or restart the case. Only an answer that you've neither clicked nor faxed follows your classification. A rejection changes nothing that you've filled in.
 - A chosen enclosure, or "Enclose nothing", stands through other moves, a reload and newer certificates, until you change it or that department approves a form. Clicking a box that's ticked already chooses it. After an approval, or once the chosen certificate has faded, the box holds the newest that's needed, as an untouched one does.
 - An answer that a department insists on is secret until a rejection or its clerk reveals it. Restarting a case keeps those notes. Page two may tell you to give that answer while it's still secret, but doesn't say that it's insisted on.
 - A friend who loses the copy, or uses darker ink, does so only for new certificates.
@@ -76,7 +76,7 @@ Forms and certificates:
 - **Rejections are honest and complete.** Each reason is a requirement that applied to you that day and that your form failed. Every such requirement is listed, except that only one contradiction is. A form that fails none is approved, and only Payroll's approval reinstates you.
 - **A rejection stays true of its day.** It's dated the day that you sent the form, and has that day's reasons. If it says when a certificate ran out, that day is right. No move alters an earlier sheet.
 - **Clerks know only what reached them, and blame you only for what you sent.** One half of a contradiction was on your form or a valid enclosure. The other was too, or was on a valid carbon copy sent to that department. No form is approved with such a contradiction.
-- **You fax what you chose.** An answer that you've changed stands until you change it again. An enclosure that you've chosen stands until you change it, it fades, or that department approves a form. Changing one box changes no other, a rejection changes none of your choices, and a faded certificate is never enclosed. What the other boxes hold is only tested. That includes an answer that was ticked already when you clicked it, which can change with your classification.
+- **You fax what you chose.** An answer that you've clicked or faxed stands through every move, whatever your classification, until you click another or restart. An enclosure that you've chosen stands until you change it, it fades, or that department approves a form. Changing one box changes no other, a rejection changes none of your choices, and a faded certificate is never enclosed. What the other boxes hold is only tested.
 - **Certificates last as stated.** A clerk accepts one on each of its stated days and on no other. It states the department's usual days, or three more from a friend with extra ink. No move alters or withdraws it.
 - **Ink is faded exactly when no days are left.** It's full until its first day is over, at least half strength while it's valid, and at most a fifth after that.
 - **Secrets wait to be revealed.** Your notes gain an insisted answer exactly when a rejection names it or you befriend that department's clerk. A loophole or a favour is worded the same whichever answer is the secret one. Page two may still tell you to give that answer.
@@ -104,6 +104,7 @@ Careers:
 - Each of the 5,000 generated cases is found within 1,000 drafts. Each has circular demands, a contradiction, and a route that uses a friend and a classification, and has the rules and route that are pinned for it. The tests try 50 of them, and slow/every_case.sh tries them all.
 - Every career can be won, by following the official procedure, the longest of which takes 17 days. The tests try six careers, and slow/every_case.sh tries all 1,000.
 - Careers played at random agree with a model that takes biscuits out of a tin one at a time. Career 253 is won, lost, restarted and resumed through the page, and the warnings, the scores, the tin in each room and Maureen's worry are read back.
+- A click on an answer counts even if it's ticked already, and answers outlast a reload. In six games at random, every form is read back after each click, move, reload and restart, and compared with a model.
 - Maureen's opinion is read back in case 4253, as boxes are ticked and days pass. In eight cases drawn at random, each form is ticked at random and faxed, and the reply is compared with what she said. Reading every form leaves the save as it was, and the compiler does check that a view changes nothing as it's drawn.
 - A career's end is in view once it's won or lost. That's measured in four sizes of window.
 - The board of eight fits at 1280 by 720. That's measured in three single cases and one career.

@@ -65,7 +65,7 @@ pub fn enclose(reader: Department, issuer: Department, serial: Int?) {
   change_shown_game(it => it.fill_in(forms))
 }
 
-pub fn send_form(desk: Desk) { make_move(:send(@paperwork.form(@branch, desk))) }
+pub fn send_form(desk: Desk) { make_move(:send(@paperwork.form(@fax.moves, @branch, desk))) }
 
 pub fn make_move(move: Move) { take_step(:move(move)) }
 

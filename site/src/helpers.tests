@@ -72,7 +72,7 @@ pub fn is_offered(bureaucracy: Bureaucracy, branch: Branch, move: Move) -> Bool 
         paperwork.enclose(desk.department, branch.certificates[serial].issuer, serial)
       }
 
-      filled_in = paperwork.form(branch, desk)
+      filled_in = paperwork.form([], branch, desk)
       filled_in.answers == form.answers
         and filled_in.enclosures.sorted() == form.enclosures.sorted()
     }

@@ -8,7 +8,8 @@ import ./moves { Move }
 import ./regulations { is_in_order, is_usable, really_fails }
 import ./review { Objection, objections }
 
-// Only what the player has chosen is kept. An enclosure of none means "send nothing".
+// Only what the player has clicked is kept, since what they've faxed is in their moves. An
+// enclosure of none means "send nothing".
 pub type Paperwork {
   answers: Map<(Department, Topic), Answer> = Map(),
   enclosures: Map<(Department, Department), Int?> = Map(),
@@ -82,12 +83,40 @@ spec fn is_approved_by(
     and is_in_order(desk, branch, form)
 }
 
-// A box that hasn't been touched holds the branch's oath, or else the truth.
-pub fn Paperwork.answer(self, branch: Branch, reader: Department, topic: Topic) -> Answer {
-  claim result.topic == topic
-  claim if @answers.get((reader, topic)) is some(chosen) { result == chosen }
+// An answer is the player's own once they've clicked it, or faxed it in one of the moves `made`.
+fn Paperwork.own_answer(self, made: [Move], reader: Department, topic: Topic) -> Answer? {
+  claim if result is some(own) { own.topic == topic }
+  claim if @answers.get((reader, topic)) is some(clicked) { result == clicked }
 
-  if @answers.get((reader, topic)) is some(chosen) { return chosen }
+  if @answers.get((reader, topic)) is some(clicked) { return clicked }
+  made.flat_map(move => answers_faxed(move, reader, topic)).last()
+}
+
+fn answers_faxed(move: Move, reader: Department, topic: Topic) -> List<Answer> {
+  claim every answer: Answer {
+    result.has(answer)
+      == (move is :send(form)
+        and form.department == reader
+        and form.answers.has(answer)
+        and answer.topic == topic)
+  }
+
+  :send(form) = move else return []
+  if form.department == reader { form.answers.filter(it => it.topic == topic) } else { [] }
+}
+
+// Any other box holds the branch's oath, or else the truth.
+pub fn Paperwork.answer(
+  self,
+  made: [Move],
+  branch: Branch,
+  reader: Department,
+  topic: Topic,
+) -> Answer {
+  claim result.topic == topic
+  claim if @own_answer(made, reader, topic) is some(own) { result == own }
+
+  if @own_answer(made, reader, topic) is some(own) { return own }
   if branch.classification.oath is some(oath) and oath.topic == topic {
     oath
   } else {
@@ -115,11 +144,11 @@ pub fn Paperwork.enclosure(self, branch: Branch, desk: Desk, issuer: Department)
   if branch.demands_at(desk).has(:approval(issuer)) { valid.last() } else { none }
 }
 
-pub fn Paperwork.form(self, branch: Branch, desk: Desk) -> Form {
+pub fn Paperwork.form(self, made: [Move], branch: Branch, desk: Desk) -> Form {
   // What's faxed is what the boxes show, so a rejection is about what the player chose.
   claim result.department == desk.department and result.answers.size == desk.questions.size
   claim every i in 0..desk.questions.size {
-    result.answers[i] == @answer(branch, desk.department, desk.questions[i])
+    result.answers[i] == @answer(made, branch, desk.department, desk.questions[i])
   }
 
   claim every serial: Int {
@@ -129,7 +158,40 @@ pub fn Paperwork.form(self, branch: Branch, desk: Desk) -> Form {
 
   Form {
     department: desk.department,
-    answers: desk.questions.map(topic => @answer(branch, desk.department, topic)),
+    answers: desk.questions.map(topic => @answer(made, branch, desk.department, topic)),
     enclosures: desk.wants().filter_map(issuer => @enclosure(branch, desk, issuer)),
   }
+}
+
+// Faxing a form as it's shown makes its answers the player's own, whatever the reply. No move
+// changes one that's theirs already, or makes any other theirs.
+pub proof fn own_answers_stand(
+  forms: Paperwork,
+  made: [Move],
+  branch: Branch,
+  desk: Desk,
+  move: Move,
+  after: [Move],
+  reader: Department,
+  topic: Topic,
+) {
+  require after == made + [move]
+  require if move is :send(form) { form == forms.form(made, branch, desk) }
+  claim forms.own_answer(after, reader, topic)
+    == if move is :send(_) and reader == desk.department and desk.questions.has(topic) {
+      some(forms.answer(made, branch, reader, topic))
+    } else {
+      forms.own_answer(made, reader, topic)
+    }
+
+  claim if forms.own_answer(made, reader, topic) is some(own) {
+    every later: Branch { forms.answer(after, later, reader, topic) == own }
+  }
+
+  spec earlier = made.flat_map(it => answers_faxed(it, reader, topic))
+  spec latest = answers_faxed(move, reader, topic)
+  prove after.flat_map(it => answers_faxed(it, reader, topic)) == earlier + latest
+  prove every answer in latest { answer == forms.answer(made, branch, reader, topic) }
+  prove latest.is_empty()
+    != (move is :send(_) and reader == desk.department and desk.questions.has(topic))
 }

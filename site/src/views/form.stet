@@ -1,7 +1,7 @@
 // One department's application form.
 import icons { Icon }
 import ../game
-import ../rules/answers { Topic }
+import ../rules/answers { Answer, Topic }
 import ../rules/bureaucracy { Desk, Rule }
 import ../rules/departments { Department }
 import ../rules/moves { copy_recipient, days_granted }
@@ -46,8 +46,13 @@ fn terms(desk: Desk) -> Text {
 }
 
 view Question(desk: Desk, topic: Topic) {
-  live chosen = game.paperwork.answer(game.branch, desk.department, topic)
+  live chosen = game.paperwork.answer(game.fax.moves, game.branch, desk.department, topic)
   live classification = game.branch.classification
+
+  // A click on the box that's ticked already is a choice too, though the browser reports no change.
+  fn confirm(answer: Answer) {
+    if answer == @chosen { game.declare(desk.department, answer) }
+  }
 
   <fieldset>
     <legend>{topic.label}</legend>
@@ -59,6 +64,7 @@ view Question(desk: Desk, topic: Topic) {
             name="answer-{topic.name}"
             checked={answer == @chosen}
             on.change={game.declare(desk.department, answer)}
+            on.click={confirm(answer)}
           />
           <span>{answer.label}</span>
         </label>
@@ -153,7 +159,7 @@ view CarbonCopies(reader: Department) {
 
 // What Maureen makes of the form that the Fax button would send.
 view Opinion(desk: Desk) {
-  live form = game.paperwork.form(game.branch, desk)
+  live form = game.paperwork.form(game.fax.moves, game.branch, desk)
   live mistakes = opinion.mistakes(desk, game.branch, @form, game.notes)
 
   <div class="opinion" class.bounces={not @mistakes.is_empty()} role="status">

@@ -79,7 +79,7 @@ fn careless_move(edit rng: random.Rng, bureaucracy: Bureaucracy, made: [Move]) -
   branch = replay(bureaucracy, made)
   if rng.chance(0.5) { return aimless_move(edit rng, bureaucracy, branch) }
   desk = bureaucracy.desks[rng.below(bureaucracy.desks.size)]
-  var form = Paperwork().form(branch, desk)
+  var form = Paperwork().form([], branch, desk)
   form.answers = desk.questions.map(topic => topic.answers()[rng.below(3)])
   if desk.department == :payroll or rng.chance(0.3) { form.enclosures.clear() }
   :send(form)
