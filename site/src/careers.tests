@@ -1,8 +1,8 @@
 // Plays careers through the page.
 import test_tabs { BrowserTab, css, open_tab, role, wait }
 import ./helpers {
-  become, befriend, career_253, check_board_fits, date, load_career, make_move, open_by_number,
-  paid_page_two, press, restart, saved_game, send, start_career, tin, wait_days,
+  become, befriend, career_253, check_board_fits, date, is_in_view, load_career, make_move,
+  open_by_number, paid_page_two, press, restart, saved_game, send, start_career, tin, wait_days,
 }
 import ./rules/generator { CaseNumber, case_for }
 
@@ -270,11 +270,6 @@ test "a career that's one biscuit short is over, also after a reload" {
 
   tab.click("New case")
   expect tab.count(css("dialog table")) == 0
-}
-
-fn is_in_view(tab: BrowserTab, selector: Str, height: Int) -> Bool {
-  box = tab.bounding_box(css(selector))
-  box.y > -1.0 and box.y + box.height < F64(height) + 1.0
 }
 
 test "on a phone, the fax that loses a career brings its end into view" {

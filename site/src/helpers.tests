@@ -175,6 +175,11 @@ pub fn newest_certificate(tab: BrowserTab) -> List<Text> {
     + tab.texts(css(".newest .term")).filter(it => it.starts_with("Valid"))
 }
 
+pub fn is_in_view(tab: BrowserTab, selector: Str, height: Int) -> Bool {
+  box = tab.bounding_box(css(selector))
+  box.y > -1.0 and box.y + box.height < F64(height) + 1.0
+}
+
 // At 1280 by 720, all eight cards and the legend are in view, at a size that can be read.
 pub fn check_board_fits(tab: BrowserTab) {
   tab.resize(1280, 720)
