@@ -1,6 +1,9 @@
 // Opens the page on saves that are sound, and on saves that can't be read.
+import json
+import random { Rng }
 import test_tabs { BrowserTab, css, open_blank_tab, open_tab, role }
 import ./helpers { date, is_in_view, press, saved_game }
+import ./rules/saved { Saved }
 
 with test_tabs
 
@@ -56,5 +59,65 @@ test "a save that's cut short has no scores, and its notice is in view wherever 
     tab.scroll_by(css("figure"), 0, 5000)
     expect is_in_view(tab, "[role=alert]", height)
     tab.reload()
+  }
+}
+
+// A career under way, with every kind of thing that's saved. Each ? is for one of `sound_values`.
+const blanks = `{"case_number":?,"career":{"number":?,"eaten":[?],"is_paid":?,"dossier":{"case_number":?,"steps":[{"move":?},{"page_two":[?]}],"old_notes":[{"department":?,"answer":?}],"paperwork":{"answers":[[["fire",?],?]],"enclosures":?}}},"scores":{"best":[[253,51],[7,9]]},"aside":?}`
+
+const sound_values: List<Str> = [
+  "1", "253", "5", "false", "4253", `"wait"`, `{"befriend":"fire"}`, `"fire"`, `"none_living"`,
+  `"staff"`, `"migratory"`, "[]", "null",
+]
+
+// Each is JSON, though a strict reader might balk at the last few.
+const odd_values: List<Text> = [
+  "null", "true", "-1", "12", "1000", "0.5", `"ship"`, "[[]]", `{"scores":1}`, "1e999", `"\ud800"`,
+  `{"a":1,"a":2}`, "[".repeat(300) + "]".repeat(300),
+]
+
+// Puts an odd value in one place, away from the scores.
+fn tampered_save(edit rng: Rng) -> Text {
+  place = rng.below(sound_values.size)
+  var text = ""
+  for at, part in blanks.split('?').list() {
+    text.add(part)
+    value = sound_values.get(at) else break
+    text.add(if at == place { odd_values[rng.below(odd_values.size)] } else { value })
+  }
+
+  text
+}
+
+// The save may be there as the page opens, or come from another tab, unheard if this one is asleep.
+type Arrival = first | heard | unheard
+
+test "however a save is damaged and found, the player is told, and readable scores are kept" {
+  set_time_limit(120s)
+  arrival = each(Arrival.all)
+  var rng = random.new(Int(arrival))
+  for round in 0..20 {
+    whole = tampered_save(edit rng)
+    is_cut = rng.chance(0.2)
+    save = if is_cut { whole[..rng.below(whole.size)] } else { whole }
+    tab = open_blank_tab(browser: "browser {round}")
+    if arrival != :first { tab.visit("/") }
+    tab.store(:local, key, save, is_heard: arrival == :heard)
+    if arrival == :first { tab.visit("/") }
+    if arrival == :unheard { press(tab, "Wait a day") }
+
+    is_damaged = json.try_decode<Saved>(save) is none
+    kept: List<Text> = if is_cut { [] } else { ["253", "51", "7", "9"] }
+    expect (save, tab.is_visible(notice), scores(tab)) == (save, is_damaged, kept)
+    expect saved_game(tab) == save
+
+    tab.click("Three")
+    for _ in 0..2 {
+      expect (save, tab.is_visible(notice), scores(tab)) == (save, false, kept)
+      tab.reload()
+    }
+
+    expect not is_damaged or tab.stored(:local, "{key}.unread") == save
+    tab.close()
   }
 }
