@@ -40,6 +40,7 @@ Where the brief is silent:
 - A rejection goes on saying what was true on its own day.
 - Page two always has a way on. It keeps to the route that it last gave you, or to the official one if you're on that, unless it finds one that pays sooner. Its route may not be the shortest, and after a muddle it may be to wait until everything has faded and start again. The owner accepts that fresh start.
 - A saved game is replayed by today's rules, so one from an older version may go differently. A note that's no longer true is dropped.
+- If a save can't be read, the page says so, and keeps that in view until you next change the game. It opens case 1, or a tab that was open already keeps its game. The best scores are kept if the save's text is whole and their list can be read. Nothing more is recovered: not a career, a case, part of a list of scores, or anything from a text that's cut short. The old text stays in the browser, under "kindly-resend-page-two.unread" once you play on. A field that the game doesn't know is skipped, with no notice.
 - On the pinboard, in both layouts, a string stays clear of every card but its own two. Its badge is in full view, and no other string touches that.
 - All tabs play one game. If a tab has slept through another's changes, its next move or tick only brings it up to date.
 - A single case has no tin, and no way to lose. The "official procedure" is the route that came with the case, and needn't be the shortest. The ending says whether you matched or beat it, and nothing in the game may suggest that it can't be beaten.
@@ -97,7 +98,7 @@ Careers:
 - **Each thing costs what it says.** A move eats one biscuit for each day that it uses or loses, the winning day included, until the tin is empty. Page two eats 4, and is refused with fewer than 5. Restarts and ticked boxes eat nothing.
 - **A career is lost exactly when the tin is empty and the case isn't won.** A career that's over, or its case once that's won, takes no more moves, page twos or restarts.
 - **A single case doesn't touch a career.** Opening one puts an unfinished career aside, nothing done there changes it, and resuming brings it back as it stood. A single case refuses no move or page two.
-- **No play lowers or removes a score.** Winning all five cases records the biscuits left, unless that career has a better score, and nothing else changes one. The list has every career won, highest first and ties by the lower number. A save that can't be read does lose them all.
+- **No play lowers or removes a score.** Winning all five cases records the biscuits left, unless that career has a better score, and nothing else changes one. The list has every career won, highest first and ties by the lower number. Scores that are rescued from a save that can't be read are all kept, unless there's a better one for that career. Reading them from its text is only tested.
 
 ## What's only tested
 
@@ -116,6 +117,7 @@ Careers:
 - Days left on the fax and the cards, and the ink on the fax and the floor, agree with the date on the page. That's read back after every move of cases drawn at random, up to and including the win, and compared with figures that the test works out for itself.
 - No printed line is ever reworded. That's read back after each of 30 random moves in three cases.
 - What the page shows: the letters, forms, pinboard, certificates' bars, fading ink and final figures. So are saving, two tabs, double clicks, keys pressed twice and a phone's width.
+- A save that can't be read is reported, and its scores are kept. That's tried with odd values in each field and with texts cut short, found as the page opens, from another tab and by a tab that has slept.
 - A tab changes the saved game only if that's the one that it shows. The compiler does check that every save goes through the function that tests this.
 
 The pictures were checked by eye. No test listens to the sound.
@@ -134,4 +136,4 @@ A save holds a case's number and not its rules, so a change to the generator or 
 
 A career's save also holds what was eaten in each case, so that no change of rules can put a biscuit back.
 
-The page uses Stet's look, icons, tabs and dialogs. It leaves extra/data_table, since importing that makes the page opt out of a safety check (markup.attribute_text), even with rows of our own, and package.stet forbids that opt-out. So the scores are a plain table. It leaves extra/zoomable and extra/panes, since the pictures are drawn to fit, and toasts, since every reply belongs on the fax.
+The page uses Stet's look, icons, tabs and dialogs. It leaves extra/data_table, since importing that makes the page opt out of a safety check (markup.attribute_text), even with rows of our own, and package.stet forbids that opt-out. So the scores are a plain table. It leaves extra/zoomable and extra/panes, since the pictures are drawn to fit, and toasts, since every reply belongs on the fax, and the notice of an unreadable save has to stay until the game is changed.

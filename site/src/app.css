@@ -1,7 +1,7 @@
 .game {
   --room: #20302f;
   display: grid;
-  grid-template-rows: auto minmax(0, 1fr);
+  grid-template-rows: auto auto minmax(0, 1fr);
   height: 100dvh;
   color: var(--ink);
   background: radial-gradient(120% 90% at 50% 0, #ffffff17, #0000 70%), var(--room);
@@ -42,7 +42,11 @@ nav button:has(small) { flex-direction: column; gap: 0; padding-block: 2px; line
 nav small { font-size: 11px; color: #f2c96b }
 nav button:hover { background: #ffffff2b }
 
+/* A reload may leave the page scrolled, so this stays in view. */
+.unreadable { position: sticky; top: 0; z-index: 2; margin: 0 0 10px; padding: 6px 10px; font-weight: 700; text-align: center; background: #f2c96b }
+
 main {
+  grid-row: 3;
   display: grid;
   /* The middle column is about square, so it's limited by the window's height. */
   grid-template:

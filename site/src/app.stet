@@ -60,6 +60,9 @@ view Page() {
         <button on.click={@open_dialog = :cases}>"New case"</button>
       </nav>
     </header>
+    if game.is_save_unreadable {
+      <p class="unreadable" role="alert">"Some or all of your saved game couldn't be read."</p>
+    }
     <main>
       <div class="fax"><Roll/></div>
       <div class="room">

@@ -1,9 +1,9 @@
 // Opens the page on saves that are sound, and on saves that can't be read.
 import json
-import random { Rng }
+import random
 import test_tabs { BrowserTab, css, open_blank_tab, open_tab, role }
 import ./helpers { date, is_in_view, press, saved_game }
-import ./rules/saved { Saved }
+import ./rules/saved { Saved, scores_in }
 
 with test_tabs
 
@@ -77,16 +77,24 @@ const odd_values: List<Text> = [
 ]
 
 // Puts an odd value in one place, away from the scores.
-fn tampered_save(edit rng: Rng) -> Text {
-  place = rng.below(sound_values.size)
+fn tampered_save(place: Int, odd_value: Str) -> Text {
   var text = ""
   for at, part in blanks.split('?').list() {
     text.add(part)
     value = sound_values.get(at) else break
-    text.add(if at == place { odd_values[rng.below(odd_values.size)] } else { value })
+    text.add(if at == place { odd_value } else { value })
   }
 
   text
+}
+
+test "the scores can be read whichever odd value is in whichever place" {
+  save = tampered_save(each(0..sound_values.size), each(odd_values))
+  expect scores_in(save)?.best.size == 2
+}
+
+test "the scores can be read though another field is there twice" {
+  expect scores_in(`{"steps":[],"steps":[],"scores":{"best":[[253,51]]}}`)?.best.size == 1
 }
 
 // The save may be there as the page opens, or come from another tab, unheard if this one is asleep.
@@ -96,8 +104,8 @@ test "however a save is damaged and found, the player is told, and readable scor
   set_time_limit(120s)
   arrival = each(Arrival.all)
   var rng = random.new(Int(arrival))
-  for round in 0..20 {
-    whole = tampered_save(edit rng)
+  for round in 0..10 {
+    whole = tampered_save(rng.below(sound_values.size), odd_values[rng.below(odd_values.size)])
     is_cut = rng.chance(0.2)
     save = if is_cut { whole[..rng.below(whole.size)] } else { whole }
     tab = open_blank_tab(browser: "browser {round}")
@@ -120,4 +128,33 @@ test "however a save is damaged and found, the player is told, and readable scor
     expect not is_damaged or tab.stored(:local, "{key}.unread") == save
     tab.close()
   }
+}
+
+test "a tab that's open when its save is damaged keeps its game, and the better of each score" {
+  tab = open_on(`{"case_number":4253,"scores":{"best":[[253,51],[7,9],[5,1]]}}`)
+  tab.store(:local, key, `{"case_number":12,"scores":{"best":[[253,40],[7,60],[30,2]]}}`)
+  expect tab.is_visible(notice) and tab.is_visible("Case 4253")
+  press(tab, "Wait a day")
+  tab.reload()
+  expect date(tab) == "Day 2, Tuesday"
+  expect scores(tab) == ["7", "60", "253", "51", "30", "2", "5", "1"]
+}
+
+test "a change ends the notice even while storage is full, and the scores are saved once it isn't" {
+  tab = open_on(`{"case_number":12,"scores":{"best":[[253,51]]}}`)
+  tab.set_storage_full(true)
+  press(tab, "Wait a day")
+  expect date(tab) == "Day 2, Tuesday" and not tab.is_visible(notice)
+  tab.set_storage_full(false)
+  press(tab, "Wait a day")
+  tab.reload()
+  expect date(tab) == "Day 3, Wednesday" and scores(tab) == ["253", "51"]
+}
+
+test "a board of eight still fits under the notice" {
+  tab = open_on(`{"case_number":8253}`)
+  tab.store(:local, key, "")
+  expect tab.is_visible(notice)
+  tab.resize(1280, 720)
+  expect is_in_view(tab, ".board", 720)
 }

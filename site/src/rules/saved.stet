@@ -51,6 +51,40 @@ spec fn keeps_scores(before: Saved, after: Saved) -> Bool {
 
 pub fn Saved.new() -> Saved { Saved {} }
 
+data ScoresAlone is Json { scores: Scores }
+
+// Reads a save's best scores, whatever else is wrong with it, so long as its text is whole.
+pub fn scores_in(text: Str) -> Scores? { json.try_decode<ScoresAlone>(text)?.scores }
+
+// The same game, with the best scores that were `rescued` from a save that can't be read.
+pub fn with_rescued(saved: Saved, rescued: Scores) -> Saved {
+  claim identical(result, Saved { ..saved, scores: result.scores })
+  claim every number: CareerNumber {
+    result.scores.best.get(number) == better(saved.scores, rescued, number)
+  }
+
+  var scores = copy saved.scores
+  for number, biscuits in rescued.best {
+    invariant every other: CareerNumber {
+      scores.best.get(other)
+        == if _rest.has(other) {
+          saved.scores.best.get(other)
+        } else {
+          better(saved.scores, rescued, other)
+        }
+    }
+
+    scores.record(number, biscuits)
+  }
+
+  Saved { ..saved, scores }
+}
+
+spec fn better(one: Scores, other: Scores, number: CareerNumber) -> Int? {
+  score = other.best.get(number) else return one.best.get(number)
+  max(score, one.best.get(number) else score)
+}
+
 // The case that's being played.
 pub fn Saved.dossier(self) -> Dossier { @career?.dossier else @single.value }
 
