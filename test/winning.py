@@ -26,6 +26,26 @@ ALMOST_4253 = case(4253, [
     fax("stationery", "migratory"),
 ])
 
+ALMOST_8253 = case(8253, [
+    {"befriend": "fire"},
+    {"reclassify": "ship"},
+    fax("maps", "in_1987 paperclips"),
+    {"reclassify": "wetland"},
+    fax("census", "in_1987", [0]),
+    fax("morale", "paperclips"),
+    fax("fire", "migratory in_1987"),
+    fax("registry", "underground migratory", [3, 2]),
+    fax("legal", "underground", [4, 1]),
+    fax("drains", "bronze_age", [5]),
+])
+
+# Each has a different ending: a single case, a career's case, and a whole career.
+WINS = [
+    (ALMOST_4253, ["At sea", "Migratory"]),
+    (career([5], ALMOST_4253), ["At sea", "Migratory"]),
+    (career([6, 8, 10, 12, 12], ALMOST_8253), ["Paperclips"]),
+]
+
 # Faxes Payroll, and steps all that then moves through its first two seconds, so that no moment is
 # missed on a slow machine. It gives the widths of the page and the stamp at each step.
 WIN = f"""(async () => {{
@@ -56,6 +76,11 @@ def check_win(phone, width, save, answers):
 
 
 with open_phone() as phone:
+    # These take in both sides of each width at which the layout changes.
+    for width in [320, 344, 559, 560, 759, 760, 1099, 1100]:
+        for save, answers in WINS:
+            check_win(phone, width, save, answers)
+
     for width in [390, 320, 360, 430]:
         check_win(phone, width, career([5], ALMOST_4253), ["At sea", "Migratory"])
         phone.run("scrollTo(0, document.documentElement.scrollHeight)")
