@@ -3,7 +3,7 @@
 A puzzle game in a web page. Head office has deleted your branch, and you have to prove by fax that it still exists. Each department wants another's certificate first, the certificates fade, and they contradict each other.
 
     stet run --watch    # serves it at http://127.0.0.1:8080
-    stet test           # needs Node 22.15 or later, and Chromium
+    stet test --scripts # needs Node 22.15 or later, Python 3 and Chromium
     stet release        # writes the site to site/dist
 
 It's written in Stet, whose pages are experimental. It has been tried only in Chromium.
@@ -44,6 +44,7 @@ Where the brief is silent:
 - On the pinboard, in both layouts, a string stays clear of every card but its own two. Its badge is in full view, and no other string touches that.
 - All tabs play one game. If a tab has slept through another's changes, its next move or tick only brings it up to date.
 - A single case has no tin, and no way to lose. The "official procedure" is the route that came with the case, and needn't be the shortest. The ending says whether you matched or beat it, and nothing in the game may suggest that it can't be beaten.
+- From 320 wide up, the page fits the screen at every moment of a win.
 - At 1280 by 720 the whole pinboard and its legend are in view. The picture of the room shrinks to make way for it.
 
 Maureen's opinion:
@@ -107,6 +108,7 @@ Careers:
 - Careers played at random agree with a model that takes biscuits out of a tin one at a time. Career 253 is won, lost, restarted and resumed through the page, and the warnings, the scores, the tin in each room and Maureen's worry are read back.
 - A click on an answer counts even if it's ticked already, and answers outlast a reload. In six games at random, every form is read back after each click, move, reload and restart, and compared with a model.
 - Maureen's opinion is read back in case 4253, as boxes are ticked and days pass. In eight cases drawn at random, each form is ticked at random and faxed, and the reply is compared with what she said. Reading every form leaves the save as it was, and the compiler does check that a view changes nothing as it's drawn.
+- No win makes the page wider than the screen. test/winning.py measures that all through the stamp's fall, for three kinds of win at eight widths from 320 up, and taps "Next case" on four phones.
 - A career's end is in view once it's won or lost. That's measured in four sizes of window.
 - The board of eight fits at 1280 by 720. That's measured in three single cases and one career.
 - No string passes under a card that it doesn't join, each badge is in full view on just its own string, and no two strings run together. The board checks this as it lays each string, and would panic if it found no room. The tests measure it again for every pair of cards, and in cases drawn at random, and slow/every_case.sh does so in every case. Four cases are measured in the page, at four widths.

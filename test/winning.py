@@ -70,9 +70,6 @@ def check_win(phone, width, save, answers):
     pages, stamps = zip(*phone.run(WIN))
     assert set(pages) == {width}, f"a win makes a page of {width} as wide as {max(pages)}"
     assert stamps[0] > 2 * stamps[-1], "the stamp doesn't come down"
-    phone.wait_for("!document.querySelector('.ending .seal').getAnimations().length")
-    phone.wait_for("!document.querySelector('.printing')")
-    assert phone.run(WIDTH) == width
 
 
 with open_phone() as phone:
@@ -83,6 +80,9 @@ with open_phone() as phone:
 
     for width in [390, 320, 360, 430]:
         check_win(phone, width, career([5], ALMOST_4253), ["At sea", "Migratory"])
+        phone.wait_for("!document.querySelector('.ending .seal').getAnimations().length")
+        phone.wait_for("!document.querySelector('.printing')")
+        assert phone.run(WIDTH) == width
         phone.run("scrollTo(0, document.documentElement.scrollHeight)")
         phone.run("new Promise(done => requestAnimationFrame(() => requestAnimationFrame(done)))")
         phone.tap(NEXT_CASE)
