@@ -1,6 +1,7 @@
 // Measures buttons in narrow windows, to see that none is cut off.
-import test_tabs { BoundingBox, BrowserTab, css, open_blank_tab }
-import ./helpers { start_career }
+import test_tabs { BoundingBox, BrowserTab, css, open_blank_tab, wait }
+import ./helpers { load, load_career, make_move, open_by_number, start_career }
+import ./rules/generator { case_for }
 
 with test_tabs
 
@@ -26,4 +27,57 @@ test "on a narrow phone, all of Restart is inside the dialog" {
   (button, dialog) = (tab.bounding_box(restart), tab.bounding_box(css("dialog")))
   expect is_between_sides(button, dialog) and not tab.overflows_horizontally(restart)
   expect dialog.y <= button.y and button.y + button.height <= dialog.y + dialog.height
+}
+
+// On both sides of each width at which the layout changes, and a few between.
+const widths = [320, 339, 340, 360, 390, 430, 559, 560, 759, 760, 1099, 1100]
+
+// Each button in these parts is inside its part and the window, and has room for its words.
+fn check_buttons(tab: BrowserTab, parts: [Str]) {
+  for width in widths {
+    tab.resize(width, 568)
+    wait(100ms)
+    for part in parts {
+      frame = tab.bounding_box(css(part))
+      expect frame.x >= 0.0 and frame.x + frame.width <= F64(width)
+      buttons = css("{part} button")
+      strays = tab.bounding_boxes(buttons).filter(it => not is_between_sides(it, frame))
+      expect (width, part, strays, tab.overflows_horizontally(buttons)) == (width, part, [], false)
+    }
+  }
+}
+
+test "no button in a dialog is cut off, whatever the dialog has to offer" {
+  set_time_limit(120s)
+  tab = open_window(320, each(true, false))
+  tab.store(:local, "kindly-resend-page-two", `{"scores": {"best": [[253, 51]]}}`)
+  start_career(tab, "999")
+  open_by_number(tab, "8888")
+  tab.click("How to play")
+  check_buttons(tab, ["dialog"])
+  tab.click("Understood")
+
+  // It now has every button, and both complaints about a number.
+  for label in ["New case", "Open", "Start"] { tab.click(label) }
+
+  expect tab.is_visible("Resume career 999") and tab.count(css("dialog [role=alert]")) == 2
+  check_buttons(tab, ["dialog"])
+}
+
+test "nor is any on the page, in play or at any ending" {
+  set_time_limit(120s)
+  tab = open_window(320, each(true, false))
+  load_career(tab, 253, [6, 8, 10, 12, 0], [])
+  tab.click("Maps")
+  check_buttons(tab, ["nav", ".folder", "form", ".clerk", ".machine"])
+  tab.click("Reclassification")
+  check_buttons(tab, [".offers"])
+  load_career(tab, 253, [20], [])
+  check_buttons(tab, [".ledger"])
+  route = case_for(4253).route
+  load(tab, 4253, route)
+  check_buttons(tab, [".ending"])
+  load_career(tab, 253, [5], route[..5])
+  make_move(tab, route[5])
+  check_buttons(tab, [".ending"])
 }
