@@ -44,7 +44,7 @@ Where the brief is silent:
 - On the pinboard, in both layouts, a string stays clear of every card but its own two. Its badge is in full view, and no other string touches that.
 - All tabs play one game. If a tab has slept through another's changes, its next move or tick only brings it up to date.
 - A single case has no tin, and no way to lose. The "official procedure" is the route that came with the case, and needn't be the shortest. The ending says whether you matched or beat it, and nothing in the game may suggest that it can't be beaten.
-- From 320 wide up, the page fits the screen at every moment of a win.
+- From 320 wide up, the page fits the screen at every moment of a win, and no button is cut off.
 - At 1280 by 720 the whole pinboard and its legend are in view. The picture of the room shrinks to make way for it.
 
 Maureen's opinion:
@@ -109,6 +109,7 @@ Careers:
 - A click on an answer counts even if it's ticked already, and answers outlast a reload. In six games at random, every form is read back after each click, move, reload and restart, and compared with a model.
 - Maureen's opinion is read back in case 4253, as boxes are ticked and days pass. In eight cases drawn at random, each form is ticked at random and faxed, and the reply is compared with what she said. Reading every form leaves the save as it was, and the compiler does check that a view changes nothing as it's drawn.
 - No win makes the page wider than the screen. test/winning.py measures that all through the stamp's fall, for three kinds of win at eight widths from 320 up, and taps "Next case" on four phones.
+- No button is cut off. Both dialogs, the desk and each ending are measured at twelve widths from 320 up, with a touch screen and without.
 - A career's end is in view once it's won or lost. That's measured in four sizes of window.
 - The board of eight fits at 1280 by 720. That's measured in three single cases and one career.
 - No string passes under a card that it doesn't join, each badge is in full view on just its own string, and no two strings run together. The board checks this as it lays each string, and would panic if it found no room. The tests measure it again for every pair of cards, and in cases drawn at random, and slow/every_case.sh does so in every case. Four cases are measured in the page, at four widths.

@@ -32,6 +32,9 @@ body { margin: 0; background: #20302f }
 .from-legal { --department: #3f4650 }
 .from-morale { --department: #b02a80 }
 
+/* A long label wraps on a narrow phone, where Stet's look would let it stick out. */
+:is(dialog, .ending) button { max-width: 100%; padding-block: 2px; line-height: 1.2; white-space: normal }
+
 .caption {
   margin: 0;
   font: 700 11px/1.3 var(--font-sans);

@@ -35,7 +35,6 @@ dt { text-align: start; color: inherit }
 dd { margin: 0; font-weight: 700 }
 
 .appraisal { font: italic 16px/1.3 var(--font-heading); color: var(--biro) }
-button { padding-block: 4px; line-height: 1.2; white-space: normal }
 .leftovers { font: 700 14px/1.3 var(--typewriter) }
 
 @keyframes stamp { from { scale: 3; opacity: 0 } }
