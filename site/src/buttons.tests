@@ -81,3 +81,10 @@ test "nor is any on the page, in play or at any ending" {
   make_move(tab, route[5])
   check_buttons(tab, [".ending"])
 }
+
+test "a touch screen's larger buttons don't hide the range of careers" {
+  tab = open_window(320, true)
+  start_career(tab, "1000")
+  range = tab.bounding_box(css("dialog [role=alert]"))
+  expect range.y + range.height <= tab.bounding_box(css("dialog footer")).y
+}

@@ -1,4 +1,4 @@
-.cases { width: min(36rem, 100vw - 24px); scroll-padding-bottom: 110px; background: var(--paper) }
+.cases { width: min(36rem, 100vw - 24px); scroll-padding-bottom: 124px; background: var(--paper) }
 
 h2 { outline: 0; font: 700 24px/1.2 var(--font-heading) }
 
