@@ -287,6 +287,19 @@ test "on a phone, the fax that loses a career brings its end into view" {
   expect is_in_view(tab, ".newest .stamp", 760)
 }
 
+test "on a phone, a reload brings a lost career's end back from the top of the page" {
+  set_time_limit(120s)
+  tab = career_253()
+  tab.resize(390, 760)
+  wait_days(tab, 19)
+  send(tab, "Payroll")
+  tab.scroll_by(css(".ledger"), 0, -5000)
+  expect is_in_view(tab, "h1", 760)
+  tab.reload()
+  wait(1s)
+  expect tab.is_visible("The staff have gone home.") and is_in_view(tab, ".ledger h2", 760)
+}
+
 test "a career's end comes into view in any window, however it ends, and after a reload" {
   set_time_limit(120s)
   (width, height) = each((390, 760), (700, 320), (900, 700), (1280, 720))
