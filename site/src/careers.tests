@@ -300,7 +300,7 @@ test "on a phone, a reload brings a lost career's end back from the top of the p
   expect tab.is_visible("The staff have gone home.") and is_in_view(tab, ".ledger h2", 760)
 }
 
-test "a career's end comes into view in any window, however it ends, and after a reload" {
+test "a career's end comes into view in any window, however it ends, and after a reload from anywhere" {
   set_time_limit(120s)
   (width, height) = each((390, 760), (700, 320), (900, 700), (1280, 720))
   route = case_for(8253).route
@@ -310,12 +310,41 @@ test "a career's end comes into view in any window, however it ends, and after a
   load_career(tab, 253, [20, 20, 20, 20, 19], route[..route.size - 1])
   make_move(tab, last_move)
   expect tab.count(css(".ledger.lost")) == if last_move is :send(_) { 0 } else { 1 }
-  for _ in 0..2 {
-    expect is_in_view(tab, ".ledger h2", height)
-    expect height < 700 or is_in_view(tab, ".ledger", height)
+  check_end_is_in_view(tab, height)
+  for distance in [0, -5000, -400, 5000] {
+    tab.scroll_by(css(".ledger h2"), 0, F64(distance))
+
+    // The player can scroll away, and isn't pulled back.
+    wait(1s)
+    expect distance != -5000 or is_in_view(tab, "h1", height)
     tab.reload()
     wait(1s)
+    check_end_is_in_view(tab, height)
   }
+}
+
+fn check_end_is_in_view(tab: BrowserTab, height: Int) {
+  expect is_in_view(tab, ".ledger h2", height)
+  expect height < 700 or is_in_view(tab, ".ledger", height)
+}
+
+test "a reload shows an end that the tab slept through, and otherwise keeps the player's place" {
+  set_time_limit(120s)
+  tab = career_253()
+  tab.resize(390, 760)
+  load_career(tab, 253, [20], [])
+  lost = saved_game(tab)
+  press(tab, "Play career 253 again")
+  tab.scroll_by(css("figure"), 0, 200)
+  place = tab.bounding_box(css("h1")).y
+  tab.reload()
+  wait(1s)
+  expect place < 0.0 and tab.bounding_box(css("h1")).y == place
+
+  tab.store(:local, "kindly-resend-page-two", lost, is_heard: false)
+  tab.reload()
+  wait(1s)
+  check_end_is_in_view(tab, 760)
 }
 
 test "a career's last board fits at 1280 by 720, even under both warnings" {
