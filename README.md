@@ -61,7 +61,7 @@ In a career:
 - Page two costs 4, and needs 5 in the tin. Its advice takes no account of the tin. Its sheet says what its whole route would eat from that day, not counting the 4.
 - A restart keeps your notes, and neither costs nor brings biscuits. A case that's won can't be retried or restarted.
 - A move that empties the tin and doesn't get you paid loses the career. Its reply is printed and the date moves on. Winning on the last biscuit counts. A career that's over takes no more moves, page twos or restarts.
-- When a career ends, won or lost, its end is brought into view, as it is after a reload. On a phone the last reply is then above it, out of view.
+- When a career ends, won or lost, its end is brought into view, as it is after a reload, wherever you had scrolled to. On a phone the last reply is then above it, and you can scroll up to that.
 - The end lists what was eaten in each case reached. Winning all five scores the biscuits left. "New case" lists each career's best score, highest first and ties by the lower number, and nothing lowers or removes one.
 - Opening a single case puts an unfinished career aside, to be resumed as it stood. Nothing carries from one to the other. A career that's over isn't kept, though its score is.
 - Starting a career shreds an unfinished one, even of the same number, and starting or resuming one shreds a single case. "New case" says which beforehand. It doesn't warn of a single case that's won, or that has no step, note or ticked box.
@@ -110,7 +110,7 @@ Careers:
 - Maureen's opinion is read back in case 4253, as boxes are ticked and days pass. In eight cases drawn at random, each form is ticked at random and faxed, and the reply is compared with what she said. Reading every form leaves the save as it was, and the compiler does check that a view changes nothing as it's drawn.
 - No win makes the page wider than the screen. test/winning.py measures that all through the stamp's fall, for three kinds of win at eight widths from 320 up, and taps "Next case" on four phones.
 - No button is cut off. Both dialogs, the desk and each ending are measured at twelve widths from 320 up, with a touch screen and without.
-- A career's end is in view once it's won or lost. That's measured in four sizes of window.
+- A career's end is in view once it's won or lost, and after a reload from the top, middle or foot of the page. That's measured in four sizes of window.
 - The board of eight fits at 1280 by 720. That's measured in three single cases and one career.
 - No string passes under a card that it doesn't join, each badge is in full view on just its own string, and no two strings run together. The board checks this as it lays each string, and would panic if it found no room. The tests measure it again for every pair of cards, and in cases drawn at random, and slow/every_case.sh does so in every case. Four cases are measured in the page, at four widths.
 - The page has a control for each move in a route. Case 1 and five generated cases are played to the end through the page.

@@ -1,7 +1,15 @@
 // The end of a career, whether it was won or lost.
+import browser
 import ../game
 import ../rules/career { Career, case_in }
 import ../words/wording
+
+// After a reload the browser scrolls back to where the player was, which would hide the end.
+task choose_place_after_reload {
+  restart on game.is_career_over
+
+  window.history.scroll_restoration = if game.is_career_over { :manual } else { :auto }
+}
 
 pub view Ledger(career: Career, on.new_career) {
   // In a window that's too short for all of it, the heading is what has to be seen.
