@@ -98,6 +98,27 @@ test "as drawn, no string touches another's card or badge, and no card covers a 
   }
 }
 
+test "as drawn, no string starts on another's arrowhead" {
+  set_time_limit(120s)
+  (number, width): (CaseNumber, Int) = (each(4931, 1, 5253), each(1280, 390))
+  bureaucracy = case_for(number).bureaucracy
+  tab = open_tab("/")
+  tab.resize(width, 800)
+  load(tab, number, [])
+  names = strings.links_in(bureaucracy).map(link => {
+    "{bureaucracy.desks[link.from].department.name} to {bureaucracy.desks[link.to].department.name}"
+  })
+
+  heads = tab.bounding_boxes(css("[data-link] path"))
+  expect heads.size == names.size
+  for name in names {
+    start = string_on_screen(tab, name)[0]
+    (x, y) = (start.x + start.width / 2.0, start.y + start.height / 2.0)
+    expect (name, heads.filter(it => it.overlaps(BoundingBox { x, y, width: 0.1, height: 0.1 })))
+      == (name, [])
+  }
+}
+
 fn is_under(point: BoundingBox, badge: BoundingBox) -> Bool {
   across = point.x + point.width / 2.0 - badge.x - badge.width / 2.0
   down = point.y + point.height / 2.0 - badge.y - badge.height / 2.0
