@@ -1,4 +1,5 @@
 // These measure what's drawn for themselves, and take only the cards' places from the code.
+import math { tau }
 import ../rules/generator { CaseNumber, case_for }
 import ./ring { Point, narrow, wide }
 
@@ -74,6 +75,25 @@ fn check_apart(one: Arrow, other: Arrow) {
   expect shared < 40
 }
 
+// From the triangle that's drawn, whose point is one unit beyond the tip. This is 0 on it.
+fn from_arrowhead(arrow: Arrow, point: Point) -> F64 {
+  angle = arrow.degrees * tau / 360.0
+  (dx, dy) = (point.x - arrow.tip.x, point.y - arrow.tip.y)
+  back = 1.0 - dx * angle.cos() - dy * angle.sin()
+  aside = (dy * angle.cos() - dx * angle.sin()).abs()
+  length = arrowhead_length + 1.0
+  slices = List.filled_by(49, step => {
+    share = F64(step) / 48.0
+    (back - share * length).hypot(max(aside - share * arrowhead_half_width, 0.0))
+  })
+
+  slices.min() else panic("there are 49")
+}
+
+// A string that began on an arrowhead would seem to own it, and so to point both ways. Even the
+// thickest has cork showing between its start and any arrowhead.
+fn check_start(one: Arrow, other: Arrow) { expect from_arrowhead(other, one.points[0]) > 6.0 }
+
 test "a string between any two cards is in view from end to end, and clear of the other cards" {
   count = each(4..=8)
   board = each(wide(count), narrow(count))
@@ -99,19 +119,22 @@ fn check_board(number: CaseNumber) {
       check_string(board, link, arrow)
       if link.kind == :waivable { check_badge(board, link, arrows) }
       for other_link, other in arrows {
-        if other_link != link { check_apart(arrow, other) }
+        if other_link != link {
+          check_apart(arrow, other)
+          check_start(arrow, other)
+        }
       }
     }
   }
 }
 
-test "a case's strings are clear of its cards, and each badge is in full view on just its own" (
+test "a case's strings are clear of its cards, none starts on an arrowhead, and each badge is in full view on just its own" (
   number: CaseNumber,
 ) {
   set_time_limit(120s)
   check_board(number)
 }
 
-test "so are those of the first case, the two that were reported, and the most crowded" {
-  check_board(each(1, 7000, 8005, 8483))
+test "so are those of the first case, those that were reported, and the most crowded" {
+  check_board(each(1, 4931, 5253, 7000, 8005, 8483))
 }
