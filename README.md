@@ -41,7 +41,7 @@ Where the brief is silent:
 - Page two always has a way on. It keeps to the route that it last gave you, or to the official one if you're on that, unless it finds one that pays sooner. Its route may not be the shortest, and after a muddle it may be to wait until everything has faded and start again. The owner accepts that fresh start.
 - A saved game is replayed by today's rules, so one from an older version may go differently. A note that's no longer true is dropped.
 - If a save can't be read, the page says so, and keeps that in view until you next change the game. It opens case 1, or a tab that was open already keeps its game. The best scores are kept if the save's text is whole and their list can be read. Nothing more is recovered: not a career, a case, part of a list of scores, or anything from a text that's cut short. The old text stays in the browser, under "kindly-resend-page-two.unread" once you play on. A field that the game doesn't know is skipped, with no notice.
-- On the pinboard, in both layouts, a string stays clear of every card but its own two. Its badge is in full view, and no other string touches that.
+- On the pinboard, in both layouts, a string stays clear of every card but its own two. Its badge is in full view, and no other string touches that. No string starts on another's arrowhead. Every board has room for all of these rules, so the number on which the last gives way is 0.
 - All tabs play one game. If a tab has slept through another's changes, its next move or tick only brings it up to date.
 - A single case has no tin, and no way to lose. The "official procedure" is the route that came with the case, and needn't be the shortest. The ending says whether you matched or beat it, and nothing in the game may suggest that it can't be beaten.
 - From 320 wide up, the page fits the screen at every moment of a win, and no button is cut off.
@@ -112,7 +112,7 @@ Careers:
 - No button is cut off. Both dialogs, the desk and each ending are measured at twelve widths from 320 up, with a touch screen and without.
 - A career's end is in view once it's won or lost, and after a reload from the top, middle or foot of the page. That's measured in four sizes of window.
 - The board of eight fits at 1280 by 720. That's measured in three single cases and one career.
-- No string passes under a card that it doesn't join, each badge is in full view on just its own string, and no two strings run together. The board checks this as it lays each string, and would panic if it found no room. The tests measure it again for every pair of cards, and in cases drawn at random, and slow/every_case.sh does so in every case. Four cases are measured in the page, at four widths.
+- No string passes under a card that it doesn't join, each badge is in full view on just its own string, no two strings run together, and none starts on another's arrowhead. The board checks this as it lays each string, and would panic if it found no room. The tests measure it again for every pair of cards, and in cases drawn at random, and slow/every_case.sh does so in every case. Four cases are measured in the page at four widths, and the arrowheads of three at two.
 - The page has a control for each move in a route. Case 1 and five generated cases are played to the end through the page.
 - Each line of page two can be followed with the page's controls, and none is rejected. That's tried after random play in cases drawn at random. slow/every_case.sh follows it from day 1 in every case, asking after each move and after every three, and case 8435 is won that way through the page.
 - If any fax would win today, page two says to send one. That's compared with a model that tries every way to fill in a form, in cases drawn at random, and in all of them by slow/every_case.sh.

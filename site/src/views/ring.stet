@@ -25,7 +25,10 @@ pub fn Ring.place(self, index: Int) -> Point {
   }
 }
 
-pub data Arrow { points: List<Point>, tip: Point, degrees: F64, badge: Point? = none }
+pub data Arrow { points: List<Point>, tip: Point, head: Point, degrees: F64, badge: Point? = none }
+
+// `head` is the middle of the arrowhead, which is this far behind the tip.
+const head_to_tip = 6.0
 
 // `bend` pulls the middle of an arrow to its right, and `shift` moves all of it that way.
 pub data Detour { bend: F64 = 0.0, shift: F64 = 0.0 }
@@ -49,7 +52,8 @@ pub fn Ring.arrow(self, from: Int, to: Int, sag: F64, detour: Detour) -> Arrow {
   points = curve.filter(point => not @covers(start, point) and not @covers(end, point))
   (before, tip) = (points[points.size - 2], points[points.size - 1])
   degrees = (tip.y - before.y).atan2(tip.x - before.x) * 360.0 / tau
-  Arrow { points, tip, degrees }
+  head = between(tip, before, head_to_tip / distance(tip, before))
+  Arrow { points, tip, head, degrees }
 }
 
 pub fn Ring.covers(self, card: Point, point: Point, margin: F64 = 2.0) -> Bool {

@@ -40,21 +40,27 @@ const badge_to_string = 20.0
 const badge_to_badge = 28.0
 const badge_to_tip = 30.0
 
+// A string that started any nearer to another's arrowhead would seem to point both ways.
+const start_to_head = 13.5
+
 // A string that ended further from its card than this would seem to have come loose.
 const longest_gap = 7.0
 
 // Strings that cross are close for about this far. For much further, they'd look like one.
 const longest_crossing = 30.0
 
-// No board needs more than 9, and slow/every_case.sh tries them all.
+// No board needs more than 14, and slow/every_case.sh tries them all.
 const most_tries = 50
 
 const detours = slightest_first()
 
 fn slightest_first() -> List<Detour> {
   bends = List.filled_by(41, step => 6.0 * F64(step - 20))
+
+  // With any more shift, a string would begin beside its card and then pass under it.
+  shifts = [0.0, -10.0, -20.0, -28.0, -33.0, 8.0]
   bends
-    .flat_map(bend => [0.0, -10.0, -20.0, -28.0, 8.0].map(shift => Detour { bend, shift }))
+    .flat_map(bend => shifts.map(shift => Detour { bend, shift }))
     .sorted_by(it => it.bend.abs() + it.shift.abs())
 }
 
@@ -82,6 +88,7 @@ fn find_way(board: Ring, link: Link, laid: [Arrow]) -> Arrow? {
     var arrow = board.arrow(link.from, link.to, link.kind.sag, detour)
     is_clear = board.covers(start, arrow.points[0], longest_gap)
       and board.covers(end, arrow.tip, longest_gap)
+      and not laid.any(other => starts_on(arrow, other) or starts_on(other, arrow))
       and arrow.points.all(point => is_open(board, others, point, string_to_card))
       and not laid.any(other => obscures(arrow, other))
     if not is_clear { continue }
@@ -101,6 +108,10 @@ fn is_open(board: Ring, cards: [Point], point: Point, margin: F64) -> Bool {
 
 fn passes(arrow: Arrow, point: Point, reach: F64) -> Bool {
   arrow.points.any(it => is_near(it, point, reach))
+}
+
+fn starts_on(arrow: Arrow, other: Arrow) -> Bool {
+  is_near(arrow.points[0], other.head, start_to_head)
 }
 
 fn obscures(arrow: Arrow, other: Arrow) -> Bool {

@@ -136,5 +136,5 @@ test "a case's strings are clear of its cards, none starts on an arrowhead, and 
 }
 
 test "so are those of the first case, those that were reported, and the most crowded" {
-  check_board(each(1, 4931, 5253, 7000, 8005, 8483))
+  check_board(each(1, 4931, 5253, 7000, 8005, 8483, 8492, 8838))
 }
