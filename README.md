@@ -58,7 +58,7 @@ In a career:
 - Careers are numbered 0 to 999. Career 253 is cases 4253, 5253, 6253, 7253 and 8253, in that order, and each starts from day 1 with no notes. Every career can be won.
 - Head Office sends 20 biscuits as each case opens, and leftovers carry on. Every day that's used or lost eats one, including the day of the winning fax.
 - The tin holds exactly what was sent less what was eaten, and never less than nothing. No restart, reload, other tab or single case puts a biscuit back, or eats one twice.
-- Page two costs 4, and needs 5 in the tin. Its advice takes no account of the tin. Its sheet says what its whole route would eat from that day, not counting the 4.
+- Page two costs 4, and needs 5 in the tin. Its advice takes no account of the tin, and never suggests a restart. Its sheet says what its whole route would eat from that day, not counting the 4.
 - A restart keeps your notes, and neither costs nor brings biscuits. A case that's won can't be retried or restarted.
 - A move that empties the tin and doesn't get you paid loses the career. Its reply is printed and the date moves on. Winning on the last biscuit counts. A career that's over takes no more moves, page twos or restarts.
 - When a career ends, won or lost, its end is brought into view, as it is after a reload, wherever you had scrolled to. On a phone the last reply is then above it, and you can scroll up to that.
@@ -137,6 +137,6 @@ The pictures were checked by eye. No test listens to the sound.
 
 A save holds a case's number and not its rules, so a change to the generator or the planner can scramble games in progress. The tests pin 50 whole cases as a warning, and slow/every_case.sh pins them all.
 
-A career's save also holds what was eaten in each case, so that no change of rules can put a biscuit back.
+A career's save also holds what was eaten in each case, so that no change of rules can put a biscuit back. But **changing a case's rules can leave a saved career stuck.** The save says whether its case is won, and if its moves no longer agree, the career can neither go on nor be restarted.
 
 The page uses Stet's look, icons, tabs and dialogs. It leaves extra/data_table, since importing that makes the page opt out of a safety check (markup.attribute_text), even with rows of our own, and package.stet forbids that opt-out. So the scores are a plain table. It leaves extra/zoomable and extra/panes, since the pictures are drawn to fit, and toasts, since every reply belongs on the fax, and the notice of an unreadable save has to stay until the game is changed.
