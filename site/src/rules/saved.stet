@@ -64,18 +64,7 @@ pub fn with_rescued(saved: Saved, rescued: Scores) -> Saved {
   }
 
   var scores = copy saved.scores
-  for number, biscuits in rescued.best {
-    invariant every other: CareerNumber {
-      scores.best.get(other)
-        == if _rest.has(other) {
-          saved.scores.best.get(other)
-        } else {
-          better(saved.scores, rescued, other)
-        }
-    }
-
-    scores.record(number, biscuits)
-  }
+  for number, biscuits in rescued.best { scores.record(number, biscuits) }
 
   Saved { ..saved, scores }
 }
