@@ -41,7 +41,7 @@ Where the brief is silent:
 - Page two always has a way on. It keeps to the route that it last gave you, or to the official one if you're on that, unless it finds one that pays sooner. Its route may not be the shortest, and after a muddle it may be to wait until everything has faded and start again. The owner accepts that fresh start.
 - A saved game is replayed by today's rules, so one from an older version may go differently. A note that's no longer true is dropped.
 - If a save can't be read, the page says so, and keeps that in view until you next change the game. It opens case 1, or a tab that was open already keeps its game. The best scores are kept if the save's text is whole and their list can be read. Nothing more is recovered: not a career, a case, part of a list of scores, or anything from a text that's cut short. The old text stays in the browser, under "kindly-resend-page-two.unread" once you play on. A field that the game doesn't know is skipped, with no notice.
-- On the pinboard, in both layouts, a string stays clear of every card but its own two. Its badge is in full view, and no other string touches that. No string starts on another's arrowhead. Every board has room for all of these rules, so the number on which the last gives way is 0.
+- On the pinboard, in both layouts, a string stays clear of every card but its own two. Its badge is in full view, and no other string touches that. No string starts on another's arrowhead. Every case's board has room for all of this, so no rule gives way on any of them.
 - All tabs play one game. If a tab has slept through another's changes, its next move or tick only brings it up to date.
 - A single case has no tin, and no way to lose. The "official procedure" is the route that came with the case, and needn't be the shortest. The ending says whether you matched or beat it, and nothing in the game may suggest that it can't be beaten.
 - From 320 wide up, the page fits the screen at every moment of a win, and no button is cut off.
