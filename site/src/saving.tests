@@ -2,7 +2,7 @@
 import json
 import random
 import test_tabs { BrowserTab, css, open_blank_tab, open_tab, role }
-import ./helpers { date, is_in_view, press, saved_game }
+import ./helpers { date, is_in_view, press, saved_game, start_career, tin }
 import ./rules/saved { Saved, scores_in }
 
 with test_tabs
@@ -40,6 +40,30 @@ test "a save that can't be read keeps its scores, and the notice stays until the
     expect scores(tab) == ["253", "51"] and tab.stored(:local, "{key}.unread") == save
     tab.reload()
   }
+}
+
+test "looking round doesn't end the notice, and starting a career does" {
+  tab = open_on(`{"case_number":12,"scores":{"best":[[253,51]]}}`)
+  for label in ["Maps", "Certificates", "How to play", "Understood"] {
+    tab.click(label)
+    expect (label, tab.is_visible(notice)) == (label, true)
+  }
+
+  start_career(tab, "7")
+  expect not tab.is_visible(notice)
+  tab.reload()
+  expect tab.is_visible("Case 4007") and tin(tab) == "20 biscuits left"
+  expect not tab.is_visible(notice) and scores(tab) == ["253", "51"]
+}
+
+test "one score that can't be read loses the whole list, and the old text is kept" {
+  save = `{"case_number":4253,"scores":{"best":[[253,51],[1000,3]]}}`
+  tab = open_on(save)
+  expect tab.is_visible("Case 1") and tab.is_visible(notice) and scores(tab) == []
+  press(tab, "Wait a day")
+  tab.reload()
+  expect date(tab) == "Day 2, Tuesday" and not tab.is_visible(notice)
+  expect tab.stored(:local, "{key}.unread") == save
 }
 
 test "a first visit and a sound save show no notice" {

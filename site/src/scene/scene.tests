@@ -1,5 +1,8 @@
 import test_tabs { BrowserTab, css, open_tab }
-import ../helpers { become, befriend, ink_on_floor, load_career, press, send }
+import ../helpers {
+  become, befriend, career_253, date, ink_on_floor, load_career, open_by_number, press, send, tin,
+  wait_days,
+}
 import ../rules/generator { case_for }
 import ./curl
 
@@ -12,6 +15,22 @@ test "the room and its diary follow the classification" with test_tabs {
   expect tab.texts(css("figcaption")) == ["Clive was seasick, forty miles from the coast."]
   become(tab, "a museum")
   expect tab.is_visible("Stapler at Rest") and tab.count(css(".wheel")) == 0
+}
+
+test "a monastery loses its Friday, and its diary knows whether there's a tin" with test_tabs {
+  tab = career_253()
+  (is_career, diary) = each(
+    (true, "We have renounced the biscuits, except once a day."),
+    (false, "We have renounced the biscuits, which had run out."),
+  )
+  if not is_career { open_by_number(tab, "4253") }
+  become(tab, "a monastery")
+  wait_days(tab, 3)
+  expect date(tab) == "Day 6, Monday"
+  expect tin(tab) == if is_career { "15 biscuits left" } else { "" }
+  expect tab.texts(css(".newest")).first()
+    == "Day 5 is lost. The Great Silence. The fax machine has taken it hardest."
+  expect tab.texts(css("figcaption")) == [diary]
 }
 
 fn ink_of_fire(tab: BrowserTab) -> F64 { ink_on_floor(tab, :fire) else panic("no seal") }

@@ -22,6 +22,22 @@ test "the board has a string for each approval that's wanted, and each carbon co
   expect tab.count(css(".waiver")) == 2
 }
 
+test "the legend has no line for a museum, whose loophole waives only an answer" {
+  tab = open_tab("/")
+  expect tab.texts(css(".legend li"))
+    == ["is wanted by", "is copied to", "waived for a friend", "for a ship"]
+}
+
+test "a carbon copy's string is drawn as waived only while its clerk is the friend" {
+  tab = open_tab("/")
+  string = css("[data-link='census to fire']")
+  expect tab.attribute(string, "class") == "carbon"
+  befriend(tab, "Census", "Mr Tanaka")
+  expect tab.attribute(string, "class") == "carbon waived"
+  befriend(tab, "Fire", "Ms Ashby")
+  expect tab.attribute(string, "class") == "carbon"
+}
+
 test "choosing a department lights up what it wants" {
   tab = open_tab("/")
   expect tab.count(css(".demand.lit")) == 2

@@ -1,5 +1,6 @@
 import test_tabs { css, open_tab, role }
-import ../helpers { date, open_by_number, press, send }
+import ../helpers { career_253, date, make_move, open_by_number, press, send, tin }
+import ../rules/generator { case_for }
 
 with test_tabs
 
@@ -53,6 +54,21 @@ test "a restart keeps the pencilled notes, and clears the forms" {
   expect tab.is_visible("They insist on “None living”.")
   send(tab, "Census")
   expect tab.count(css(".pencil", text: "They insist on “None living”.")) == 1
+}
+
+test "a career that's put aside between two cases is resumed at its win, and can go on" {
+  set_time_limit(120s)
+  tab = career_253()
+  for move in case_for(4253).route { make_move(tab, move) }
+
+  open_by_number(tab, "1")
+  tab.reload()
+  tab.click("New case")
+  expect tab.texts(css(".resume p")) == ["Case 1 of 5, with 14 biscuits left."]
+  press(tab, "Resume career 253")
+  expect tab.texts(css(".verdict")) == ["Branch 114 was reinstated on day 6, as a wetland."]
+  press(tab, "Next case, with 20 more biscuits")
+  expect tab.is_visible("Case 5253") and tin(tab) == "34 biscuits left"
 }
 
 test "the help opens and closes" {

@@ -1,9 +1,10 @@
-import test_tabs { BrowserTab, css, open_tab, wait }
+import test_tabs { BrowserTab, css, open_tab, role, wait }
 import ../helpers {
   become, befriend, card, date, days_on_fax, get_as_far_as_census, ink_on_fax, ink_on_floor, load,
-  objections, press, send,
+  make_move, objections, press, send, wait_days,
 }
 import ../rules/departments { Department }
+import ../rules/generator { case_for }
 
 with test_tabs
 
@@ -93,6 +94,27 @@ test "the case can be retried, but not until the payslip has printed" {
   wait(1s)
   tab.click("Retry this case")
   expect date(tab) == "Day 1, Monday" and tab.is_visible("DELETED")
+}
+
+test "a slow win meets expectations, leaves nothing to shred, and is retried with its notes" {
+  set_time_limit(120s)
+  tab = open_tab("/")
+  wait_days(tab, 5)
+  for move in case_for(1).route { make_move(tab, move) }
+
+  expect tab.texts(css(".verdict")) == ["Branch 114 was reinstated on day 12, as a ship."]
+  expect tab.texts(css("dd")) == ["12", "7", "0", "3", "0"]
+  expect tab.texts(css(".appraisal")) == ["Meets expectations, of which there were none."]
+  tab.click("Get deleted again")
+  expect tab.is_visible(role(:dialog, "New case")) and not tab.has_text(css("dialog"), "shred")
+  tab.click("Cancel")
+
+  tab.click("Retry this case")
+  expect date(tab) == "Day 1, Monday"
+  tab.click("Fire")
+  expect tab.texts(css(".boxes ~ .pencil")) == ["They insist on “Three”."]
+  tab.click("Census")
+  expect tab.is_checked("Three") and tab.count(css(".boxes ~ .pencil")) == 0
 }
 
 // Who issues Nos. 1 to 5 in the first case's own route.

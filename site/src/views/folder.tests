@@ -20,6 +20,19 @@ test "a friend overlooks what she said she would, until someone else is befriend
   expect objections(tab) == ["No valid Payslip from Payroll was enclosed."]
 }
 
+test "a clerk with only sympathy to offer still costs the last friend, whose secret stays noted" {
+  tab = open_tab("/")
+  befriend(tab, "Fire", "Ms Ashby")
+  befriend(tab, "Payroll", "Mrs Okafor")
+  expect date(tab) == "Day 3, Wednesday"
+  expect tab.has_text(css(".newest"), "For you, I will feel very sorry, and do nothing.")
+  expect tab.has_text(css(".newest"), "Ms Ashby has heard, and is no longer your friend.")
+  tab.click("Fire")
+  expect tab.texts(css(".boxes ~ .pencil")) == ["They insist on “Three”."]
+  expect tab.texts(css(".enclosure.from-payroll .pencil"))
+    == ["We have no valid one. It's waived for a friend."]
+}
+
 test "an offer states its loophole and its price, and a ship pays it" {
   tab = open_tab("/")
   tab.click("Reclassification")

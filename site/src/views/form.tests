@@ -98,6 +98,18 @@ test "an answer that was clicked while it was ticked, or was rejected, doesn't g
     == ["Your classification obliges you to declare Whereabouts as “At sea”."]
 }
 
+test "an answer that's left and come back to with the arrow keys doesn't give way to an oath" {
+  tab = open_tab("/")
+  tab.click("Maps")
+  tab.press_in("Swindon", "down")
+  expect tab.is_checked("At sea")
+  tab.press("up")
+  become(tab, "a ship")
+  tab.reload()
+  tab.click("Maps")
+  expect tab.is_checked("Swindon")
+}
+
 test "an answer that's neither clicked nor faxed follows the classification" {
   tab = open_tab("/")
   become(tab, "a ship")
