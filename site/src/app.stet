@@ -3,6 +3,7 @@ import ./game
 import ./rules/calendar { weekday_of }
 import ./rules/career { Career, case_count, page_two_price }
 import ./rules/departments { Department }
+import ./saving
 import ./scene/scene { Scene }
 import ./views/board { Board }
 import ./views/cases { Cases }
@@ -14,7 +15,7 @@ import ./views/roll { Roll }
 import ./words/wording
 
 // Nothing is saved without a check that the saved game is the one on the screen.
-claim never uses Storage.set except [game.change_shown_game]
+claim never uses Storage.set except [saving.change_shown_game]
 
 type Dialog = cases | help
 
@@ -60,7 +61,7 @@ view Page() {
         <button on.click={@open_dialog = :cases}>"New case"</button>
       </nav>
     </header>
-    if game.is_save_unreadable {
+    if saving.shows_unreadable_notice {
       <p class="unreadable" role="alert">"Some or all of your saved game couldn't be read."</p>
     }
     <main>

@@ -97,6 +97,14 @@ test "a tab that has been asleep doesn't fax its form to a case that it hasn't s
   expect tab.is_visible("Case 6001") and date(tab) == "Day 1, Monday"
 }
 
+test "a tab that has slept through the save's removal catches up, and writes nothing" {
+  tab = open_tab("/")
+  press(tab, "Wait a day")
+  tab.store(:local, "kindly-resend-page-two", none, is_heard: false)
+  press(tab, "Wait a day")
+  expect date(tab) == "Day 1, Monday" and saved_game(tab) is none
+}
+
 // The clicks for each way in which the page changes its game.
 const changes: List<List<Text>> = [
   ["Wait a day"],

@@ -1,5 +1,4 @@
 // The page's state. Only what the player chose is saved, since the rest follows from that.
-import storage
 import ./rules/advice
 import ./rules/answers { Answer }
 import ./rules/bureaucracy { Desk }
@@ -8,34 +7,19 @@ import ./rules/correspondence { Correspondence, Step, secrets }
 import ./rules/departments { Department }
 import ./rules/generator { CaseNumber, case_for }
 import ./rules/moves { Move }
-import ./rules/saved { Saved, scores_in, with_rescued }
-import ./rules/scores { Scores }
+import ./rules/saved { Saved }
+import ./saving { change_shown_game }
 
 // About as long as a sheet takes to come out of the machine.
 const printing_time = 700ms
 
-const save_key = "kindly-resend-page-two"
-
-// The second slot reads just the best scores from the same text, and is never written.
-live slot = storage.slot(save_key, Saved())
-live rescued = storage.slot(save_key, Scores(), from_text: scores_in)
-
-live saved = if @slot.is_unreadable {
-  with_rescued(@slot.value, @rescued.value)
-} else {
-  @slot.value
-}
-
-// A change ends this even if it couldn't be saved, which has a notice of its own.
-pub live is_save_unreadable = @slot.is_unreadable and not @slot.has_failed
-
-live dossier = @saved.dossier()
+live dossier = saving.current.dossier()
 
 // This is none in a single case.
-pub live career = @saved.career
-pub live career_aside = @saved.aside
-pub live unfinished_career = @saved.unfinished()
-pub live ranking = @saved.scores.ranking()
+pub live career = saving.current.career
+pub live career_aside = saving.current.aside
+pub live unfinished_career = saving.current.unfinished()
+pub live ranking = saving.current.scores.ranking()
 
 pub live case_number = @dossier.case_number
 live case = case_for(@case_number)
@@ -56,24 +40,6 @@ pub live is_printing = print.running
 pub live is_opening = @is_printing and @dossier.steps.is_empty()
 
 pub live paperwork = @dossier.paperwork
-
-// A tab that has been asleep may be showing a game that another has since changed or replaced. What
-// the player did was meant for the one shown, so the tab only catches up, and this returns false.
-fn change_shown_game(change: pure fn(edit Saved)) -> ignorable Bool {
-  (shown, was_told) = (@saved, @is_save_unreadable)
-  @slot.read_again()
-  @rescued.read_again()
-  if @saved != shown or @is_save_unreadable != was_told { return false }
-
-  // What's shown may also have rescued scores, which are saved along with the change.
-  in_slot = @slot.value
-  @slot.change(it => {
-    if it != in_slot { return false }
-    it = copy shown
-    change(edit it)
-    true
-  })
-}
 
 pub fn declare(reader: Department, answer: Answer) {
   var forms = @paperwork
