@@ -1,5 +1,7 @@
 import icons { Icon }
+import ./actions
 import ./game
+import ./printer
 import ./rules/calendar { weekday_of }
 import ./rules/career { Career, case_count, page_two_price }
 import ./rules/departments { Department }
@@ -45,13 +47,13 @@ view Page() {
       </div>
       <nav aria-label="Game">
         if game.can_move {
-          <button aria-disabled={game.is_printing} on.click={game.make_move(:wait)}>
+          <button aria-disabled={printer.is_busy} on.click={actions.make_move(:wait)}>
             "Wait a day"
           </button>
           <button
-            aria-disabled={not game.can_ask_for_page_two}
+            aria-disabled={not actions.can_ask_for_page_two}
             aria-describedby={if game.can_afford_page_two { none } else { some("too-few") }}
-            on.click={game.ask_for_page_two()}
+            on.click={actions.ask_for_page_two()}
           >
             "Stuck? Ask for page two"
             if game.career is not none { " " <small>"Costs {page_two_price} biscuits"</small> }
@@ -71,7 +73,7 @@ view Page() {
         <Board selected={@desk?.department else :payroll} on.select={open_form(value)}/>
       </div>
       // A new case's form appears where the button for it was, and mustn't take a second click.
-      <div class="desk" inert={game.is_opening}>
+      <div class="desk" inert={printer.is_busy and game.has_no_steps}>
         if game.career is some(career) and career.is_over() {
           <Ledger career={career} on.new_career={@open_dialog = :cases}/>
         }

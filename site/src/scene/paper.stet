@@ -1,5 +1,6 @@
 // The whole fax, lying on the floor. Each new sheet pushes the older ones further from the machine.
 import ../game
+import ../printer
 import ../rules/correspondence { Letter }
 import ../views/ink
 import ./curl { Strip }
@@ -17,7 +18,7 @@ var printed = 0
 task feed {
   restart on @total
 
-  while game.is_printing and @printed < @total {
+  while printer.is_busy and @printed < @total {
     @printed += 1
     await sleep(45ms)
   }

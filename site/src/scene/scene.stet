@@ -1,5 +1,6 @@
 // The branch itself, which takes its classification seriously.
 import ../game
+import ../printer
 import ../rules/classifications { Classification }
 import ../words/gossip
 import ./furniture { Chair, Desk, FaxMachine, Sign }
@@ -39,7 +40,7 @@ pub view Scene() {
           }
           <Desk is_paid={@is_paid}/>
           <Foreground classification={@classification}/>
-          <FaxMachine is_printing={game.is_printing}/>
+          <FaxMachine is_printing={printer.is_busy}/>
           <Paper/>
           if game.is_lost {
             <rect class="dusk" x="-20" y="-20" width="840" height="470"/>

@@ -1,5 +1,6 @@
 // The dialog for choosing another bureaucracy, or a career.
 import widgets/dialog
+import ../actions
 import ../game
 import ../rules/career { Career, CareerNumber, case_count }
 import ../rules/generator { CaseNumber }
@@ -22,12 +23,12 @@ live at_stake = [
 
 pub view Cases(on.close) {
   fn open(number: CaseNumber) {
-    game.open_case(number)
+    actions.open_case(number)
     on.close()
   }
 
   fn start(number: CareerNumber) {
-    game.start_career(number)
+    actions.start_career(number)
     on.close()
   }
 
@@ -85,7 +86,7 @@ pub view Cases(on.close) {
       if game.career is none or game.can_move {
         <button
           on.click={
-            game.try_again()
+            actions.try_again()
             on.close()
           }
         >
@@ -102,7 +103,7 @@ view Resume(career: Career, on.close) {
     <button
       class="primary"
       on.click={
-        game.resume_career()
+        actions.resume_career()
         on.close()
       }
     >

@@ -1,4 +1,6 @@
+import ../actions
 import ../game
+import ../printer
 import ../rules/bureaucracy { Desk }
 import ../words/gossip
 import ../words/wording
@@ -21,8 +23,8 @@ pub view Clerk(desk: Desk) {
         </p>
         <button
           class="small"
-          aria-disabled={game.is_printing}
-          on.click={game.make_move(:befriend(@department))}
+          aria-disabled={printer.is_busy}
+          on.click={actions.make_move(:befriend(@department))}
         >
           "Befriend {@department.clerk}"
         </button>

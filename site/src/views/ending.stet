@@ -1,4 +1,6 @@
+import ../actions
 import ../game
+import ../printer
 import ../rules/career { ration }
 import ../words/gossip
 import ../words/wording
@@ -27,16 +29,16 @@ pub view Ending(pay_day: Int, on.new_case) {
     if game.career is some(career) {
       <p class="leftovers">"{wording.biscuits(career.tin())} left in the tin."</p>
       if not game.is_career_over {
-        <button class="primary" disabled={game.is_printing} on.click={game.go_on()}>
+        <button class="primary" disabled={printer.is_busy} on.click={actions.go_on()}>
           "Next case, with {ration} more biscuits"
         </button>
       }
     } else {
       <div class="row">
-        <button class="primary" disabled={game.is_printing} on.click={on.new_case()}>
+        <button class="primary" disabled={printer.is_busy} on.click={on.new_case()}>
           "Get deleted again"
         </button>
-        <button disabled={game.is_printing} on.click={game.try_again()}>"Retry this case"</button>
+        <button disabled={printer.is_busy} on.click={actions.try_again()}>"Retry this case"</button>
       </div>
     }
   </section>

@@ -1,6 +1,8 @@
 // One department's application form.
 import icons { Icon }
+import ../actions
 import ../game
+import ../printer
 import ../rules/answers { Answer, Topic }
 import ../rules/bureaucracy { Desk, Rule }
 import ../rules/departments { Department }
@@ -15,7 +17,7 @@ pub view Application(desk: Desk) {
   <form
     class="from-{@department.name}"
     aria-label="Application form"
-    on.submit={game.send_form(desk)}
+    on.submit={actions.send_form(desk)}
   >
     <header>
       <Icon name={emblems.of_department(@department)}/>
@@ -32,7 +34,7 @@ pub view Application(desk: Desk) {
     }
     <CarbonCopies reader={@department}/>
     <Opinion desk={desk}/>
-    <button class="primary" aria-disabled={game.is_printing}>
+    <button class="primary" aria-disabled={printer.is_busy}>
       "Fax it to {@department.label}"
     </button>
   </form>
@@ -51,7 +53,7 @@ view Question(desk: Desk, topic: Topic) {
 
   // A click on the box that's ticked already is a choice too, though the browser reports no change.
   fn confirm(answer: Answer) {
-    if answer == @chosen { game.declare(desk.department, answer) }
+    if answer == @chosen { actions.declare(desk.department, answer) }
   }
 
   <fieldset>
@@ -63,7 +65,7 @@ view Question(desk: Desk, topic: Topic) {
             type="radio"
             name="answer-{topic.name}"
             checked={answer == @chosen}
-            on.change={game.declare(desk.department, answer)}
+            on.change={actions.declare(desk.department, answer)}
             on.click={confirm(answer)}
           />
           <span>{answer.label}</span>
@@ -92,7 +94,7 @@ view Enclosure(desk: Desk, rule: Rule, issuer: Department) {
 
   // A click on the box that's ticked already is a choice too, though the browser reports no change.
   fn confirm(choice: Int?) {
-    if choice == @chosen { game.enclose(desk.department, issuer, choice) }
+    if choice == @chosen { actions.enclose(desk.department, issuer, choice) }
   }
 
   <fieldset class="enclosure from-{issuer.name}">
@@ -111,7 +113,7 @@ view Enclosure(desk: Desk, rule: Rule, issuer: Department) {
           aria-label="Enclose {wording.number(serial)}"
           aria-describedby="slip-{serial}"
           checked={@chosen == serial}
-          on.change={game.enclose(desk.department, issuer, serial)}
+          on.change={actions.enclose(desk.department, issuer, serial)}
           on.click={confirm(serial)}
         />
         <span id="slip-{serial}">
@@ -127,7 +129,7 @@ view Enclosure(desk: Desk, rule: Rule, issuer: Department) {
           name="enclosure-{issuer.name}"
           aria-label="Enclose nothing from {issuer.label}"
           checked={@chosen is none}
-          on.change={game.enclose(desk.department, issuer, none)}
+          on.change={actions.enclose(desk.department, issuer, none)}
           on.click={confirm(none)}
         />
         "Enclose nothing"

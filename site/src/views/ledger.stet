@@ -1,6 +1,8 @@
 // The end of a career, whether it was won or lost.
 import browser
+import ../actions
 import ../game
+import ../printer
 import ../rules/career { Career, case_in }
 import ../words/wording
 
@@ -42,12 +44,12 @@ pub view Ledger(career: Career, on.new_career) {
     <div class="row">
       <button
         class="primary"
-        disabled={game.is_printing}
-        on.click={game.start_career(career.number)}
+        disabled={printer.is_busy}
+        on.click={actions.start_career(career.number)}
       >
         "Play career {career.number} again"
       </button>
-      <button disabled={game.is_printing} on.click={on.new_career()}>"New career"</button>
+      <button disabled={printer.is_busy} on.click={on.new_career()}>"New career"</button>
     </div>
   </section>
 }

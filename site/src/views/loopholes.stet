@@ -1,6 +1,8 @@
 // The things that the branch could agree to be.
 import icons { Icon }
+import ../actions
 import ../game
+import ../printer
 import ../rules/classifications { Classification }
 import ../words/wording
 import ./emblems
@@ -36,8 +38,8 @@ view Offer(classification: Classification) {
       } else {
         <button
           class="small"
-          aria-disabled={game.is_printing}
-          on.click={game.make_move(:reclassify(classification))}
+          aria-disabled={printer.is_busy}
+          on.click={actions.make_move(:reclassify(classification))}
         >
           "Become {classification.label}"
         </button>

@@ -1,7 +1,7 @@
 // The fax machine's handshake. It's silent until the player turns it on.
 import browser
 import icons { Icon }
-import ../game
+import ../printer
 
 // A pitch in hertz, and how many seconds it lasts.
 const handshake: List<(F64, F64)> = [
@@ -20,7 +20,7 @@ fn toggle() {
 }
 
 task screech {
-  run while @is_on and game.is_printing
+  run while @is_on and printer.is_busy
 
   context = @audio else return
   tone = OscillatorNode(context, type: :square)
