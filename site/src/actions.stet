@@ -60,7 +60,8 @@ pub fn try_again() {
   start(it => it.restart(learned))
 }
 
-// A single case can be played at once. In a career, the rest of a double click could cost a biscuit.
+// A single case can be played at once. In a career, the rest of a double click could cost a
+// biscuit.
 fn start(change: pure fn(edit Saved)) {
   printer.free_line()
   if change_shown_game(change) and game.career is not none {

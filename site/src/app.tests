@@ -1,6 +1,6 @@
 import random
 import test_tabs { BrowserTab, css, open_tab, wait }
-import ./helpers { date, load, press, save_of, saved_game, send }
+import ./helpers { date, load, press, save_of, saved_game, send, tick_at_random }
 import ./rules/first_case { first_case }
 
 with test_tabs
@@ -64,14 +64,7 @@ test "whatever has been done in one tab is there in another, and after a reload"
   for _ in 0..6 {
     department = first_case.bureaucracy.desks[rng.below(5)].department
     tab.click(department.label)
-    for box in 1..=tab.count(css("fieldset")) {
-      choices = "fieldset:nth-of-type({box}) label"
-      count = tab.count(css(choices))
-      if count > 0 {
-        tab.click(css("{choices}:nth-of-type({rng.between(1, count)}) input"))
-      }
-    }
-
+    tick_at_random(tab, edit rng, 1.0)
     if rng.chance(0.3) { press(tab, "Fax it to {department.label}") }
   }
 

@@ -1,16 +1,13 @@
-// Steps and questions that the tests share.
+// Steps and questions that the page's tests share. Those that need no page are in
+// rules/rule_helpers.tests.
 import json
 import random { Rng }
 import test_tabs { BrowserTab, css, open_tab, wait }
-import ./rules/branch { Branch, Form }
-import ./rules/bureaucracy { Bureaucracy, Desk }
+import ./rules/branch { Form }
 import ./rules/correspondence { Step }
 import ./rules/departments { Department }
 import ./rules/generator { CaseNumber }
 import ./rules/moves { Move }
-import ./rules/options { Options }
-import ./rules/paperwork { Paperwork }
-import ./rules/review
 
 // The saved text of a game in which these moves have been made.
 pub fn save_of(number: CaseNumber, moves: [Move]) -> Text {
@@ -30,58 +27,6 @@ pub fn load_career(tab: BrowserTab, number: Int, eaten: [Int], moves: [Move]) {
 }
 
 pub fn saved_game(tab: BrowserTab) -> Text? { tab.stored(:local, "kindly-resend-page-two") }
-
-// Tries every way to fill in the page's form, so that it shares no blind spot with the planner.
-pub fn forms_in_order(branch: Branch, desk: Desk) -> List<Form> {
-  var forms: List<Form> = [Form { department: desk.department }]
-  for topic in desk.questions {
-    answers = topic.answers()
-    forms = forms.flat_map(form => answers.map(it => Form { ..form, answers: form.answers + [it] }))
-  }
-
-  for issuer in desk.wants() {
-    serials = branch.valid_from(issuer)
-    forms = forms + forms.flat_map(form => serials.map(it => Form {
-      ..form,
-      enclosures: form.enclosures + [it],
-    }))
-  }
-
-  forms.filter(form => review.objections(desk, branch, form).is_empty())
-}
-
-// A move at random that isn't rejected and doesn't win.
-pub fn aimless_move(edit rng: Rng, bureaucracy: Bureaucracy, branch: Branch) -> Move {
-  forms = bureaucracy.desks
-    .filter(desk => desk.department != :payroll)
-    .flat_map(desk => forms_in_order(branch, desk))
-  if not forms.is_empty() and rng.chance(0.7) { return :send(forms[rng.below(forms.size)]) }
-  others = Options(bureaucracy).moves(bureaucracy, branch).filter(move => move is not :send(_))
-  others[rng.below(others.size)]
-}
-
-// Whether the page has controls for this move just now, as it hasn't for befriending a friend.
-pub fn is_offered(bureaucracy: Bureaucracy, branch: Branch, move: Move) -> Bool {
-  match move {
-    :send(form) => {
-      desk = bureaucracy.desk(form.department) else return false
-      var paperwork = Paperwork()
-      for answer in form.answers { paperwork.declare(desk.department, answer) }
-
-      for serial in form.enclosures {
-        paperwork.enclose(desk.department, branch.certificates[serial].issuer, serial)
-      }
-
-      filled_in = paperwork.form([], branch, desk)
-      filled_in.answers == form.answers
-        and filled_in.enclosures.sorted() == form.enclosures.sorted()
-    }
-    :befriend(friend) => friend != branch.friend and bureaucracy.desk(friend) is not none
-    :reclassify(it) =>
-      it != branch.classification and (it == :office or bureaucracy.offers().has(it))
-    :wait => true
-  }
-}
 
 // Presses a button that uses the fax machine, and lets the reply print.
 pub fn press(tab: BrowserTab, label: Str) {
@@ -139,6 +84,17 @@ fn fill_in(tab: BrowserTab, form: Form) {
   for answer in form.answers { tab.click(answer.label) }
 
   for serial in form.enclosures { tab.click("Enclose No. {serial + 1}") }
+}
+
+// Clicks a box at random in about this share of the form's sets of boxes.
+pub fn tick_at_random(tab: BrowserTab, edit rng: Rng, share: F64) {
+  for box in 1..=tab.count(css("fieldset")) {
+    choices = "fieldset:nth-of-type({box}) label"
+    count = tab.count(css(choices))
+    if count > 0 and rng.chance(share) {
+      tab.click(css("{choices}:nth-of-type({rng.between(1, count)}) input"))
+    }
+  }
 }
 
 pub fn make_move(tab: BrowserTab, move: Move) {

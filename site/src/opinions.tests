@@ -1,13 +1,12 @@
 // Reads Maureen's opinion back from the page.
-import random { Rng }
+import random
 import test_tabs { BrowserTab, css, open_tab }
 import ./helpers {
-  aimless_move, befriend, career_253, date, load, make_move, objections, open_by_number, press,
-  restart, saved_game, send, tin, wait_days,
+  befriend, career_253, date, load, make_move, objections, open_by_number, press, restart,
+  saved_game, send, tick_at_random, tin, wait_days,
 }
 import ./rules/generator { CaseNumber, case_for }
-import ./rules/moves { Move, play }
-import ./rules/branch { Branch }
+import ./rules/rule_helpers { wander }
 
 with test_tabs
 
@@ -144,38 +143,17 @@ test "reading every form changes nothing that's saved" {
   expect saved_game(tab) == before
 }
 
-// Shows a case after some moves at random, and returns its departments' names.
-fn load_muddle(tab: BrowserTab, edit rng: Rng) -> List<Text> {
-  number = CaseNumber(rng.between(4000, 8999))
-  bureaucracy = case_for(number).bureaucracy
-  var branch = Branch {}, made = List<Move>()
-  for _ in 0..12 {
-    move = aimless_move(edit rng, bureaucracy, branch)
-    play(edit branch, bureaucracy, move)
-    made.push(move)
-  }
-
-  load(tab, number, made)
-  bureaucracy.desks.map(desk => "{desk.department.label}")
-}
-
-fn tick_at_random(tab: BrowserTab, edit rng: Rng) {
-  for box in 1..=tab.count(css("fieldset")) {
-    choices = "fieldset:nth-of-type({box}) label"
-    count = tab.count(css(choices))
-    if count > 0 and rng.chance(0.6) {
-      tab.click(css("{choices}:nth-of-type({rng.between(1, count)}) input"))
-    }
-  }
-}
-
 test "the clerk then says just what she did, and any answer that wasn't pencilled on the form" {
   set_time_limit(120s)
   var rng = random.new(each(0..8))
+  number = CaseNumber(rng.between(4000, 8999))
+  bureaucracy = case_for(number).bureaucracy
   tab = open_tab("/")
-  for department in load_muddle(tab, edit rng) {
+  load(tab, number, wander(edit rng, bureaucracy, 12))
+  for desk in bureaucracy.desks {
+    department = desk.department.label
     tab.click(department)
-    tick_at_random(tab, edit rng)
+    tick_at_random(tab, edit rng, 0.6)
     foretold = mistakes(tab)
     pencilled = tab.texts(css(".pencil"))
     press(tab, "Fax it to {department}")

@@ -1,19 +1,13 @@
 import random
-import ../helpers { aimless_move, forms_in_order, is_offered }
 import ./correspondence { Step }
 import ./generator { CaseNumber, case_for }
 import ./options { Options }
+import ./rule_helpers { forms_in_order, is_offered, wander }
 
-// Legal moves at random leave awkward certificates and carbon copies all over the building.
-fn wander(case: Case, seed: Int) -> List<Move> {
-  var rng = random.new(seed), branch = Branch {}, made = List<Move>()
-  for _ in 0..rng.between(1, 25) {
-    move = aimless_move(edit rng, case.bureaucracy, branch)
-    play(edit branch, case.bureaucracy, move)
-    made.push(move)
-  }
-
-  made
+fn muddle(case: Case, seed: Int) -> List<Move> {
+  var rng = random.new(seed)
+  count = rng.between(1, 25)
+  wander(edit rng, case.bureaucracy, count)
 }
 
 fn steps_of(moves: [Move]) -> List<Step> { moves.map(move => Step.move(move)) }
@@ -55,7 +49,7 @@ test "starting afresh works from wherever a branch has wandered" {
   for number in numbers {
     case = case_for(number)
     for seed in 0..40 {
-      expect replay(case.bureaucracy, fresh_start(case, wander(case, seed))).is_reinstated()
+      expect replay(case.bureaucracy, fresh_start(case, muddle(case, seed))).is_reinstated()
     }
   }
 }
@@ -63,7 +57,7 @@ test "starting afresh works from wherever a branch has wandered" {
 test "someone who asks again after every move still gets paid" {
   set_time_limit(120s)
   case = case_for(each(numbers))
-  for seed in 0..3 { _ = follow(case, wander(case, seed), 1) }
+  for seed in 0..3 { _ = follow(case, muddle(case, seed), 1) }
 }
 
 type Stride = Int where 1 <= it <= 3
@@ -75,7 +69,7 @@ test "page two can be followed to the end in any case, from anywhere" (
 ) {
   set_time_limit(120s)
   case = case_for(number)
-  _ = follow(case, wander(case, seed), stride)
+  _ = follow(case, muddle(case, seed), stride)
 }
 
 // The official route short of its last fax, with each form filled in any way that would be

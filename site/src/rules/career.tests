@@ -3,7 +3,7 @@ import ./case { Case }
 import ./correspondence { Correspondence }
 import ./generator { case_for }
 import ./moves { Move }
-import ../helpers { aimless_move }
+import ./rule_helpers { aimless_move }
 
 fn fax_of(career: Career, case: Case) -> Correspondence {
   Correspondence(case.bureaucracy, career.dossier.steps)

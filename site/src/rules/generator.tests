@@ -1,9 +1,9 @@
 import codec
 import json
 import sha256 { sha256 }
-import ../helpers { is_offered }
 import ./bureaucracy { Demand, Desk }
 import ./departments { Department }
+import ./rule_helpers { is_offered }
 
 // The departments that `start` has to hear from first, directly or through others.
 fn waits_for(bureaucracy: Bureaucracy, start: Department) -> List<Department> {

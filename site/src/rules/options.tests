@@ -1,7 +1,7 @@
 import random
-import ../helpers { aimless_move, forms_in_order }
 import ./generator { CaseNumber, case_for }
 import ./moves { play }
+import ./rule_helpers { aimless_move, forms_in_order }
 
 test "the planner has a form for every department that would approve one" (
   number: CaseNumber,

@@ -34,9 +34,7 @@ pub view Application(desk: Desk) {
     }
     <CarbonCopies reader={@department}/>
     <Opinion desk={desk}/>
-    <button class="primary" aria-disabled={printer.is_busy}>
-      "Fax it to {@department.label}"
-    </button>
+    <button class="primary" aria-disabled={printer.is_busy}>"Fax it to {@department.label}"</button>
   </form>
 }
 

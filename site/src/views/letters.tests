@@ -1,13 +1,14 @@
 import random
 import test_tabs { BrowserTab, css, open_tab }
 import ../helpers {
-  aimless_move, become, date, get_as_far_as_census, get_as_far_as_drains, ink_on_fax, load,
-  newest_certificate, objections, press, send,
+  become, date, get_as_far_as_census, get_as_far_as_drains, ink_on_fax, load, newest_certificate,
+  objections, press, send,
 }
 import ../rules/bureaucracy { Bureaucracy }
 import ../rules/generator { CaseNumber, case_for }
 import ../rules/moves { replay }
 import ../rules/paperwork { Paperwork }
+import ../rules/rule_helpers { aimless_move }
 
 with test_tabs
 
