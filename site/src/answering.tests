@@ -1,7 +1,7 @@
 // Plays at random through the page, and compares every form with a model of whose answers it holds.
 import random
 import test_tabs { BrowserTab, css, open_tab }
-import ./helpers { become, load, press, restart, send }
+import ./helpers { become, case_save, load, press, restart, send }
 import ./rules/answers { Answer, Topic }
 import ./rules/bureaucracy { Desk }
 import ./rules/classifications { Classification }
@@ -34,7 +34,7 @@ test "an answer is the last that was clicked or faxed, and only otherwise follow
   bureaucracy = case_for(number).bureaucracy
   kinds = [Classification.office] + bureaucracy.offers()
   tab = open_tab("/")
-  load(tab, number, [])
+  load(tab, case_save(number))
   for _ in 0..20 {
     desk = bureaucracy.desks[rng.below(bureaucracy.desks.size)]
     shown = model.answers(desk)

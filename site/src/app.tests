@@ -1,6 +1,6 @@
 import random
 import test_tabs { BrowserTab, css, open_tab, wait }
-import ./helpers { date, load, press, save_of, saved_game, send, tick_at_random }
+import ./helpers { case_save, date, load, press, saved_game, send, tick_at_random }
 import ./rules/first_case { first_case }
 
 with test_tabs
@@ -23,7 +23,7 @@ test "a double click costs one day, and a reload costs none" {
 
 // Shows case 1 after so many of its route's moves, with the folder open at `divider`.
 fn set_scene(tab: BrowserTab, moves_made: Int, divider: Str) {
-  load(tab, 1, first_case.route[..moves_made])
+  load(tab, case_save(1, first_case.route[..moves_made]))
   tab.reload()
   if tab.is_visible(divider) { tab.click(divider) }
 }
@@ -60,7 +60,7 @@ test "whatever has been done in one tab is there in another, and after a reload"
   set_time_limit(120s)
   var rng = random.new(each(0..6))
   tab = open_tab("/")
-  load(tab, 1, first_case.route[..5])
+  load(tab, case_save(1, first_case.route[..5]))
   for _ in 0..6 {
     department = first_case.bureaucracy.desks[rng.below(5)].department
     tab.click(department.label)
@@ -82,10 +82,9 @@ test "two tabs play the same game" {
   expect date(one) == "Day 3, Wednesday" and date(other) == "Day 3, Wednesday"
 }
 
-// A tab that's frozen, or kept for the Back button, isn't told of what another saves.
 test "a tab that has been asleep doesn't fax its form to a case that it hasn't seen" {
   tab = open_tab("/")
-  tab.store(:local, "kindly-resend-page-two", `{"case_number": 6001}`, is_heard: false)
+  load(tab, `{"case_number": 6001}`, is_heard: false)
   send(tab, "Payroll")
   expect tab.is_visible("Case 6001") and date(tab) == "Day 1, Monday"
 }
@@ -93,7 +92,7 @@ test "a tab that has been asleep doesn't fax its form to a case that it hasn't s
 test "a tab that has slept through the save's removal catches up, and writes nothing" {
   tab = open_tab("/")
   press(tab, "Wait a day")
-  tab.store(:local, "kindly-resend-page-two", none, is_heard: false)
+  load(tab, none, is_heard: false)
   press(tab, "Wait a day")
   expect date(tab) == "Day 1, Monday" and saved_game(tab) is none
 }
@@ -115,11 +114,9 @@ test "a control changes the saved game only if that's the one on the screen" {
   set_time_limit(120s)
   clicks = each(changes)
   tab = open_tab("/")
-  for unseen in [none, some(save_of(6001, [])), some(save_of(1, first_case.route[..6]))] {
+  for unseen in [none, some(case_save(6001)), some(case_save(1, first_case.route[..6]))] {
     set_scene(tab, 5, "Application")
-    if unseen is some(text) {
-      tab.store(:local, "kindly-resend-page-two", text, is_heard: false)
-    }
+    if unseen is some(text) { load(tab, text, is_heard: false) }
 
     before = saved_game(tab)
     for label in clicks { tab.click(label) }
@@ -152,14 +149,14 @@ test "the game goes on while it can't be saved, and is saved whole once it can" 
 test "a save from before forms were kept still loads" {
   tab = open_tab("/")
   old_save = `{"case_number":6001,"steps":[{"move":"wait"}],"old_notes":[]}`
-  tab.store(:local, "kindly-resend-page-two", old_save)
+  load(tab, old_save)
   tab.reload()
   expect tab.is_visible("Case 6001") and date(tab) == "Day 2, Tuesday"
 }
 
 test "a save that can't be read starts a new game" {
   tab = open_tab("/")
-  tab.store(:local, "kindly-resend-page-two", `{"case_number": 17}`)
+  load(tab, `{"case_number": 17}`)
   tab.reload()
   press(tab, "Wait a day")
   expect date(tab) == "Day 2, Tuesday"

@@ -1,6 +1,6 @@
 // Measures buttons in narrow windows, to see that none is cut off.
 import test_tabs { BoundingBox, BrowserTab, css, open_blank_tab, wait }
-import ./helpers { load, load_career, make_move, open_by_number, start_career }
+import ./helpers { career_save, case_save, load, make_move, open_by_number, start_career }
 import ./rules/generator { case_for }
 
 with test_tabs
@@ -50,7 +50,7 @@ fn check_buttons(tab: BrowserTab, parts: [Str]) {
 test "no button in a dialog is cut off, whatever the dialog has to offer" {
   set_time_limit(120s)
   tab = open_window(320, each(true, false))
-  tab.store(:local, "kindly-resend-page-two", `{"scores": {"best": [[253, 51]]}}`)
+  load(tab, `{"scores": {"best": [[253, 51]]}}`)
   start_career(tab, "999")
   open_by_number(tab, "8888")
   tab.click("How to play")
@@ -67,17 +67,17 @@ test "no button in a dialog is cut off, whatever the dialog has to offer" {
 test "nor is any on the page, in play or at any ending" {
   set_time_limit(120s)
   tab = open_window(320, each(true, false))
-  load_career(tab, 253, [6, 8, 10, 12, 0], [])
+  load(tab, career_save(253, [6, 8, 10, 12, 0]))
   tab.click("Maps")
   check_buttons(tab, ["nav", ".folder", "form", ".clerk", ".machine"])
   tab.click("Reclassification")
   check_buttons(tab, [".offers"])
-  load_career(tab, 253, [20], [])
+  load(tab, career_save(253, [20]))
   check_buttons(tab, [".ledger"])
   route = case_for(4253).route
-  load(tab, 4253, route)
+  load(tab, case_save(4253, route))
   check_buttons(tab, [".ending"])
-  load_career(tab, 253, [5], route[..5])
+  load(tab, career_save(253, [5], route[..5]))
   make_move(tab, route[5])
   check_buttons(tab, [".ending"])
 }

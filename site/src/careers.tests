@@ -1,7 +1,7 @@
 // Plays careers through the page.
 import test_tabs { BrowserTab, css, open_tab, role, wait }
 import ./helpers {
-  become, befriend, career_253, check_board_fits, date, is_in_view, load_career, make_move,
+  become, befriend, career_253, career_save, check_board_fits, date, is_in_view, load, make_move,
   open_by_number, paid_page_two, press, restart, saved_game, send, start_career, tin, wait_days,
 }
 import ./rules/generator { CaseNumber, case_for }
@@ -71,7 +71,7 @@ test "page two says what its whole route would eat from its own day, affordable 
   expect tab.texts(css(".appetite")) == first
 
   // Three of the official procedure's six days are left.
-  load_career(tab, 253, [15], case_for(4253).route[..3])
+  load(tab, career_save(253, [15], case_for(4253).route[..3]))
   press(tab, paid_page_two)
   expect tin(tab) == "1 biscuit left"
   expect tab.texts(css(".appetite")) == ["From here, the whole route would eat 3 biscuits."]
@@ -102,8 +102,8 @@ test "two tabs eat from one tin, and one that has slept neither eats nor puts ba
   other.close()
   wait_days(one, 1)
   later = saved_game(one) else panic("not saved")
-  one.store(:local, "kindly-resend-page-two", earlier)
-  one.store(:local, "kindly-resend-page-two", later, is_heard: false)
+  load(one, earlier)
+  load(one, later, is_heard: false)
   expect tin(one) == "18 biscuits left"
   for label in each(clicks_in_a_career) { one.click(label) }
 
@@ -307,7 +307,7 @@ test "a career's end comes into view in any window, however it ends, and after a
   last_move = each(route[route.size - 1], :wait, :befriend(:payroll))
   tab = open_tab("/")
   tab.resize(width, height)
-  load_career(tab, 253, [20, 20, 20, 20, 19], route[..route.size - 1])
+  load(tab, career_save(253, [20, 20, 20, 20, 19], route[..route.size - 1]))
   make_move(tab, last_move)
   expect tab.count(css(".ledger.lost")) == if last_move is :send(_) { 0 } else { 1 }
   check_end_is_in_view(tab, height)
@@ -332,7 +332,7 @@ test "a reload shows an end that the tab slept through, and otherwise keeps the 
   set_time_limit(120s)
   tab = career_253()
   tab.resize(390, 760)
-  load_career(tab, 253, [20], [])
+  load(tab, career_save(253, [20]))
   lost = saved_game(tab)
   press(tab, "Play career 253 again")
   tab.scroll_by(css("figure"), 0, 200)
@@ -341,7 +341,7 @@ test "a reload shows an end that the tab slept through, and otherwise keeps the 
   wait(1s)
   expect place < 0.0 and tab.bounding_box(css("h1")).y == place
 
-  tab.store(:local, "kindly-resend-page-two", lost, is_heard: false)
+  load(tab, lost, is_heard: false)
   tab.reload()
   wait(1s)
   check_end_is_in_view(tab, 760)
@@ -350,7 +350,7 @@ test "a reload shows an end that the tab slept through, and otherwise keeps the 
 test "a career's last board fits at 1280 by 720, even under both warnings" {
   set_time_limit(120s)
   tab = open_tab("/")
-  load_career(tab, 5, [20, 20, 20, 20, 16], [:reclassify(:ship)])
+  load(tab, career_save(5, [20, 20, 20, 20, 16], [:reclassify(:ship)]))
   expect tab.count(css(".warning-note")) == 2
   check_board_fits(tab)
 }
@@ -414,7 +414,7 @@ test "New case warns of just what each choice would shred" {
 
   start_career(tab, "5")
   expect warnings(tab) == ["Starting a new career will shred career 5."]
-  load_career(tab, 5, [20], [])
+  load(tab, career_save(5, [20]))
   expect warnings(tab) == []
   open_by_number(tab, "1")
   tab.click("New case")
@@ -424,7 +424,7 @@ test "New case warns of just what each choice would shred" {
 test "a single case can't be lost, even with a career's last biscuit put aside" {
   set_time_limit(120s)
   tab = open_tab("/")
-  load_career(tab, 253, [19], [])
+  load(tab, career_save(253, [19]))
   open_by_number(tab, "4253")
   wait_days(tab, 21)
   restart(tab, 4253)
@@ -436,7 +436,7 @@ test "a single case can't be lost, even with a career's last biscuit put aside" 
 test "New case lists the careers won, highest first and ties by the lower number" {
   tab = open_tab("/")
   scores = `{"scores": {"best": [[30, 51], [999, 0], [7, 9], [4, 51], [253, 60]]}}`
-  tab.store(:local, "kindly-resend-page-two", scores)
+  load(tab, scores)
   start_career(tab, "7")
   open_by_number(tab, "4007")
   tab.reload()
@@ -449,7 +449,7 @@ test "the scores of all 1,000 careers scroll in a short box, under their heading
   tab = open_tab("/")
   tab.resize(each(1280, 320), 900)
   best = List.filled_by(1000, career => "[{career}, {career % 50}]").join(", ")
-  tab.store(:local, "kindly-resend-page-two", "\{\"scores\": \{\"best\": [{best}]}}")
+  load(tab, "\{\"scores\": \{\"best\": [{best}]}}")
   tab.click("New case")
   expect tab.texts(css("dialog th")) == ["Career won", "Best score"]
   expect tab.count(css("tbody tr")) == 1000 and not tab.overflows_horizontally(css("dialog"))
@@ -472,6 +472,6 @@ test "on a phone, the range of careers isn't hidden behind the dialog's buttons"
 test "nothing that can be clicked or typed breaks a career that's near its end" {
   set_time_limit(120s)
   tab = open_tab("/")
-  load_career(tab, 253, [14], case_for(4253).route[..5])
+  load(tab, career_save(253, [14], case_for(4253).route[..5]))
   tab.run_random_steps(80)
 }

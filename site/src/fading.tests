@@ -1,6 +1,6 @@
 // Checks everything that fades against the date on the page, from a game's first day to its last.
 import test_tabs { BrowserTab, css, open_tab }
-import ./helpers { card, date, days_on_fax, ink_on_fax, ink_on_floor, load }
+import ./helpers { card, case_save, date, days_on_fax, ink_on_fax, ink_on_floor, load }
 import ./rules/advice { page_two }
 import ./rules/certificate { Certificate }
 import ./rules/correspondence { Correspondence, Step }
@@ -67,7 +67,7 @@ test "days left and ink count from the date shown" (number: CaseNumber, delay: D
   moves = waits + page_two(case, Correspondence(case.bureaucracy, waits.map(it => Step.move(it))))
   tab = open_tab("/")
   for made in delay..=moves.size {
-    load(tab, number, moves[..made])
+    load(tab, case_save(number, moves[..made]))
     check_certificates(tab, replay(case.bureaucracy, moves[..made]).certificates)
   }
 

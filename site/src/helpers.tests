@@ -2,31 +2,47 @@
 // rules/rule_helpers.tests.
 import json
 import random { Rng }
-import test_tabs { BrowserTab, css, open_tab, wait }
+import test_tabs { BrowserTab, css, open_blank_tab, open_tab, wait }
 import ./rules/branch { Form }
 import ./rules/correspondence { Step }
 import ./rules/departments { Department }
 import ./rules/generator { CaseNumber }
 import ./rules/moves { Move }
 
-// The saved text of a game in which these moves have been made.
-pub fn save_of(number: CaseNumber, moves: [Move]) -> Text {
+// This is spelled apart from the page's own key, since changing that would lose everyone's game.
+const save_key = "kindly-resend-page-two"
+
+// The saved text of a single case in which these moves have been made.
+pub fn case_save(number: CaseNumber, moves: [Move] = []) -> Text {
   steps = json.encode(moves.map(move => Step.move(move)))
   "\{\"case_number\": {number}, \"steps\": {steps}}"
 }
 
-pub fn load(tab: BrowserTab, number: CaseNumber, moves: [Move]) {
-  tab.store(:local, "kindly-resend-page-two", save_of(number, moves))
-}
-
-// Shows a career with this much eaten in each case, and these moves made in the last of them.
-pub fn load_career(tab: BrowserTab, number: Int, eaten: [Int], moves: [Move]) {
-  dossier = save_of(CaseNumber(3000 + 1000 * eaten.size + number), moves)
+// That of a career with this much eaten in each case, and these moves made in the last of them.
+pub fn career_save(number: Int, eaten: [Int], moves: [Move] = []) -> Text {
+  dossier = case_save(CaseNumber(3000 + 1000 * eaten.size + number), moves)
   fields = "\"number\": {number}, \"eaten\": {json.encode(eaten)}, \"is_paid\": false"
-  tab.store(:local, "kindly-resend-page-two", "\{\"career\": \{{fields}, \"dossier\": {dossier}}}")
+  "\{\"career\": \{{fields}, \"dossier\": {dossier}}}"
 }
 
-pub fn saved_game(tab: BrowserTab) -> Text? { tab.stored(:local, "kindly-resend-page-two") }
+// Writes the save as another tab would. A tab that's frozen, or kept for the Back button, doesn't
+// hear of it.
+pub fn load(tab: BrowserTab, save: Str?, is_heard: Bool = true) {
+  tab.store(:local, save_key, save, is_heard: is_heard)
+}
+
+// Opens the page on a save that's there already.
+pub fn open_on(save: Str) -> BrowserTab {
+  tab = open_blank_tab()
+  load(tab, save)
+  tab.visit("/")
+  tab
+}
+
+pub fn saved_game(tab: BrowserTab) -> Text? { tab.stored(:local, save_key) }
+
+// The text that's kept of a save that couldn't be read.
+pub fn unread_save(tab: BrowserTab) -> Text? { tab.stored(:local, "{save_key}.unread") }
 
 // Presses a button that uses the fax machine, and lets the reply print.
 pub fn press(tab: BrowserTab, label: Str) {
@@ -120,7 +136,7 @@ pub fn get_as_far_as_census(tab: BrowserTab) {
 
 // Case 4253 on day 3, holding No. 1 from Fire. Drains wants it, and sends its copies to Fire.
 pub fn get_as_far_as_drains(tab: BrowserTab) {
-  load(tab, 4253, [])
+  load(tab, case_save(4253))
   befriend(tab, "Fire", "Ms Ashby")
   send(tab, "Fire", ["At sea", "None living"])
 }

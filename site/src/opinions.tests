@@ -2,8 +2,8 @@
 import random
 import test_tabs { BrowserTab, css, open_tab }
 import ./helpers {
-  befriend, career_253, date, load, make_move, objections, open_by_number, press, restart,
-  saved_game, send, tick_at_random, tin, wait_days,
+  befriend, career_253, case_save, date, load, make_move, objections, open_by_number, press,
+  restart, saved_game, send, tick_at_random, tin, wait_days,
 }
 import ./rules/generator { CaseNumber, case_for }
 import ./rules/rule_helpers { wander }
@@ -149,7 +149,7 @@ test "the clerk then says just what she did, and any answer that wasn't pencille
   number = CaseNumber(rng.between(4000, 8999))
   bureaucracy = case_for(number).bureaucracy
   tab = open_tab("/")
-  load(tab, number, wander(edit rng, bureaucracy, 12))
+  load(tab, case_save(number, wander(edit rng, bureaucracy, 12)))
   for desk in bureaucracy.desks {
     department = desk.department.label
     tab.click(department)

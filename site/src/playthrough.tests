@@ -1,23 +1,17 @@
 // Plays generated cases through the page's own controls, by the route that each comes with.
 import json { Json }
 import test_tabs { BrowserTab, css, open_tab }
-import ./helpers { card, date, days_on_fax, make_move, press }
+import ./helpers { card, case_save, date, days_on_fax, load, make_move, open_on, press, saved_game }
 import ./rules/correspondence { Correspondence, Step }
 import ./rules/generator { CaseNumber, case_for }
 import ./rules/moves { Move, replay }
 import ./words/wording
 
-fn open_case(number: CaseNumber) -> BrowserTab {
-  tab = open_tab("/")
-  tab.store(:local, "kindly-resend-page-two", "\{\"case_number\": {number}}")
-  tab
-}
-
 test "a generated case's route wins in the page, in the official time" with test_tabs {
   set_time_limit(120s)
   number: CaseNumber = each(4001, 5002, 6027, 7003, 8001)
   case = case_for(number)
-  tab = open_case(number)
+  tab = open_on(case_save(number))
   for move in case.route { make_move(tab, move) }
 
   expect tab.texts(css("dd"))[..3] == ["{case.par()}", "{case.par()}", "0"]
@@ -30,7 +24,7 @@ Save is Json
 // The move that the first line of the newest page two asks for. The save has to hold the whole
 // route, or the next page two couldn't keep to it.
 fn first_advice(tab: BrowserTab) -> Move {
-  save = json.decode<Save>(tab.stored(:local, "kindly-resend-page-two") else "")
+  save = json.decode<Save>(saved_game(tab) else "")
   some(:page_two([move, ..])) = save.steps.last() else panic("no page two")
   expect tab.texts(css(".newest .procedure li")).first() == wording.instruction(move)
   bureaucracy = case_for(save.case_number).bureaucracy
@@ -41,7 +35,7 @@ fn first_advice(tab: BrowserTab) -> Move {
 test "asking for page two after every move wins case 8435, which once went in circles"
     with test_tabs {
   set_time_limit(120s)
-  tab = open_case(8435)
+  tab = open_on(case_save(8435))
   for _ in 0..14 {
     if tab.is_visible("You exist.") { break }
     press(tab, "Stuck? Ask for page two")
@@ -54,7 +48,7 @@ test "asking for page two after every move wins case 8435, which once went in ci
 
 test "a museum that wins on a Friday keeps the certificates that end that day" with test_tabs {
   set_time_limit(120s)
-  tab = open_case(4001)
+  tab = open_on(case_save(4001))
   for move in case_for(4001).route { make_move(tab, move) }
 
   expect date(tab) == "Day 10, Friday"
@@ -88,14 +82,14 @@ const save_of_older_5946 = """
 test "a game saved under a case's older rules can still be won" with test_tabs {
   set_time_limit(120s)
   tab = open_tab("/")
-  tab.store(:local, "kindly-resend-page-two", save_of_older_5946)
+  load(tab, save_of_older_5946)
   expect tab.is_visible("Case 5946") and date(tab) == "Day 6, Monday"
   follow_page_two(tab)
 }
 
 test "a note that was made under a case's older rules isn't pencilled on its form" with test_tabs {
   tab = open_tab("/")
-  tab.store(:local, "kindly-resend-page-two", save_of_older_5946)
+  load(tab, save_of_older_5946)
   tab.click("Archives")
   expect tab.texts(css(".boxes ~ .pencil"))
     == ["They insist on “None living”.", "As a monastery, we must say “Contemplation”."]

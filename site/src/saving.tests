@@ -2,21 +2,15 @@
 import json
 import random
 import test_tabs { BrowserTab, css, open_blank_tab, open_tab, role }
-import ./helpers { date, is_in_view, press, saved_game, start_career, tin }
+import ./helpers {
+  date, is_in_view, load, open_on, press, saved_game, start_career, tin, unread_save,
+}
 import ./rules/saved { Saved, scores_in }
 
 with test_tabs
 
-const key = "kindly-resend-page-two"
 const notice = "Some or all of your saved game couldn't be read."
 const sound = `{"case_number":4253,"scores":{"best":[[253,51]]}}`
-
-fn open_on(save: Str) -> BrowserTab {
-  tab = open_blank_tab()
-  tab.store(:local, key, save)
-  tab.visit("/")
-  tab
-}
 
 // Each career that "New case" lists, followed by its score.
 fn scores(tab: BrowserTab) -> List<Text> {
@@ -37,7 +31,7 @@ test "a save that can't be read keeps its scores, and the notice stays until the
   press(tab, "Wait a day")
   for _ in 0..2 {
     expect date(tab) == "Day 2, Tuesday" and not tab.is_visible(notice)
-    expect scores(tab) == ["253", "51"] and tab.stored(:local, "{key}.unread") == save
+    expect scores(tab) == ["253", "51"] and unread_save(tab) == save
     tab.reload()
   }
 }
@@ -63,7 +57,7 @@ test "one score that can't be read loses the whole list, and the old text is kep
   press(tab, "Wait a day")
   tab.reload()
   expect date(tab) == "Day 2, Tuesday" and not tab.is_visible(notice)
-  expect tab.stored(:local, "{key}.unread") == save
+  expect unread_save(tab) == save
 }
 
 test "a first visit and a sound save show no notice" {
@@ -134,7 +128,7 @@ test "however a save is damaged and found, the player is told, and readable scor
     save = if is_cut { whole[..rng.below(whole.size)] } else { whole }
     tab = open_blank_tab(browser: "browser {round}")
     if arrival != :first { tab.visit("/") }
-    tab.store(:local, key, save, is_heard: arrival == :heard)
+    load(tab, save, is_heard: arrival == :heard)
     if arrival == :first { tab.visit("/") }
     if arrival == :unheard { press(tab, "Wait a day") }
 
@@ -149,14 +143,14 @@ test "however a save is damaged and found, the player is told, and readable scor
       tab.reload()
     }
 
-    expect not is_damaged or tab.stored(:local, "{key}.unread") == save
+    expect not is_damaged or unread_save(tab) == save
     tab.close()
   }
 }
 
 test "a tab that's open when its save is damaged keeps its game, and the better of each score" {
   tab = open_on(`{"case_number":4253,"scores":{"best":[[253,51],[7,9],[5,1]]}}`)
-  tab.store(:local, key, `{"case_number":12,"scores":{"best":[[253,40],[7,60],[30,2]]}}`)
+  load(tab, `{"case_number":12,"scores":{"best":[[253,40],[7,60],[30,2]]}}`)
   expect tab.is_visible(notice) and tab.is_visible("Case 4253")
   press(tab, "Wait a day")
   tab.reload()
@@ -177,7 +171,7 @@ test "a change ends the notice even while storage is full, and the scores are sa
 
 test "a board of eight still fits under the notice" {
   tab = open_on(`{"case_number":8253}`)
-  tab.store(:local, key, "")
+  load(tab, "")
   expect tab.is_visible(notice)
   tab.resize(1280, 720)
   expect is_in_view(tab, ".board", 720)

@@ -1,9 +1,10 @@
 import test_tabs { BrowserTab, css, open_tab }
 import ../helpers {
-  become, befriend, career_253, date, ink_on_floor, load_career, open_by_number, press, send, tin,
-  wait_days,
+  become, befriend, career_253, career_save, case_save, date, ink_on_floor, load, open_by_number,
+  press, send, tin, wait_days,
 }
 import ../rules/generator { case_for }
+import ../rules/moves { Move }
 import ./curl
 
 test "the room and its diary follow the classification" with test_tabs {
@@ -51,8 +52,7 @@ test "the paper grows by a sheet a day, and a certificate on the floor fades" wi
 
 test "a fax that's longer than the floor runs out of the picture" with test_tabs {
   tab = open_tab("/")
-  waits = List.filled(60, `{"move":"wait"}`).join(",")
-  tab.store(:local, "kindly-resend-page-two", "\{\"steps\":[{waits}]}")
+  load(tab, case_save(1, List.filled(60, Move.wait)))
   send(tab, "Payroll")
   expect tab.count(css(".strip")) == curl.strips.size and tab.count(css(".red-stamp")) == 2
 }
@@ -66,14 +66,14 @@ test "the tin empties in any room, Maureen worries at 5, and then everyone goes"
   classification = each(Classification.all)
   tab = open_tab("/")
   expect tab.count(css(".tin")) == 0 and head_count(tab) == [0, 2, 0]
-  load_career(tab, 253, [6, 3], [:reclassify(classification)])
+  load(tab, career_save(253, [6, 3], [:reclassify(classification)]))
   expect head_count(tab) == [31, 2, 0]
-  load_career(tab, 253, [14], [:reclassify(classification)])
+  load(tab, career_save(253, [14], [:reclassify(classification)]))
   expect head_count(tab) == [6, 2, 0]
-  load_career(tab, 253, [15], [:reclassify(classification)])
+  load(tab, career_save(253, [15], [:reclassify(classification)]))
   expect head_count(tab) == [5, 2, 1]
   expect tab.has_text(css("figcaption"), "Maureen is worried.")
-  load_career(tab, 253, [19], [:reclassify(classification)])
+  load(tab, career_save(253, [19], [:reclassify(classification)]))
   press(tab, "Wait a day")
   expect tab.count(css(".tin")) == 1 and head_count(tab) == [0, 0, 0]
   expect tab.has_text(css("figcaption"), "everyone has gone home")
@@ -81,7 +81,7 @@ test "the tin empties in any room, Maureen worries at 5, and then everyone goes"
 
 test "staff who are paid on the last biscuit stay, and stop worrying" with test_tabs {
   tab = open_tab("/")
-  load_career(tab, 253, [19], case_for(4253).route[..5])
+  load(tab, career_save(253, [19], case_for(4253).route[..5]))
   expect head_count(tab) == [1, 2, 1]
   send(tab, "Payroll", ["At sea", "Migratory"])
   expect head_count(tab) == [0, 2, 0]

@@ -1,5 +1,5 @@
 import test_tabs { BoundingBox, BrowserTab, css, open_tab, wait }
-import ../helpers { befriend, check_board_fits, load, send }
+import ../helpers { befriend, case_save, check_board_fits, load, send }
 import ../rules/generator { CaseNumber, case_for }
 
 with test_tabs
@@ -83,7 +83,7 @@ test "the string to Census goes round Stationery's card, on a phone and on a wid
     each((7000, 390, "maps to census"), (8005, 1280, "legal to census"))
   tab = open_tab("/")
   tab.resize(width, 800)
-  load(tab, number, [])
+  load(tab, case_save(number))
   card = tab.bounding_box("Stationery")
   string = string_on_screen(tab, link)
   expect string.size > 20 and string.count(point => point.overlaps(card)) == 0
@@ -94,7 +94,7 @@ test "as drawn, no string touches another's card or badge, and no card covers a 
   number: CaseNumber = each(1, 7000, 8005, 8483)
   bureaucracy = case_for(number).bureaucracy
   tab = open_tab("/")
-  load(tab, number, [])
+  load(tab, case_save(number))
   for width in [320, 390, 760, 1280] {
     tab.resize(width, 800)
     wait(1s)
@@ -120,7 +120,7 @@ test "as drawn, no string starts on another's arrowhead" {
   bureaucracy = case_for(number).bureaucracy
   tab = open_tab("/")
   tab.resize(width, 800)
-  load(tab, number, [])
+  load(tab, case_save(number))
   names = strings.links_in(bureaucracy).map(link => {
     "{bureaucracy.desks[link.from].department.name} to {bureaucracy.desks[link.to].department.name}"
   })
@@ -143,6 +143,6 @@ fn is_under(point: BoundingBox, badge: BoundingBox) -> Bool {
 
 test "a board of eight fits a window of 1280 by 720 without scrolling" {
   tab = open_tab("/")
-  load(tab, each(8005, 8253, 8483), [])
+  load(tab, case_save(each(8005, 8253, 8483)))
   check_board_fits(tab)
 }

@@ -1,5 +1,5 @@
 import test_tabs { css, open_tab, role }
-import ../helpers { career_253, date, make_move, open_by_number, press, send, tin }
+import ../helpers { career_253, date, make_move, open_by_number, press, saved_game, send, tin }
 import ../rules/generator { case_for }
 
 with test_tabs
@@ -12,7 +12,7 @@ test "a new case has as many departments as its button says, and none of the old
   tab.click("Planetary, 8 departments")
   expect tab.count(css(".index-card")) == 8 and tab.count(css(".sheet")) == 2
   expect date(tab) == "Day 1, Monday" and tab.count(css("dialog")) == 0
-  expect not (tab.stored(:local, "kindly-resend-page-two") else "").contains("none_living")
+  expect not (saved_game(tab) else "").contains("none_living")
 }
 
 test "a case opens by its number, even in the middle of faxing a department that it doesn't have" {

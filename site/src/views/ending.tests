@@ -1,7 +1,7 @@
 import test_tabs { BrowserTab, css, open_tab, role, wait }
 import ../helpers {
-  become, befriend, card, date, days_on_fax, get_as_far_as_census, ink_on_fax, ink_on_floor, load,
-  make_move, objections, press, send, wait_days,
+  become, befriend, card, case_save, date, days_on_fax, get_as_far_as_census, ink_on_fax,
+  ink_on_floor, load, make_move, objections, press, send, wait_days,
 }
 import ../rules/departments { Department }
 import ../rules/generator { case_for }
@@ -24,7 +24,7 @@ test "the first case can be won in the official time" {
 
 // The official procedure in case 4931 becomes an office again, which it has no need to do.
 fn win_case_4931(tab: BrowserTab, becomes_an_office: Bool) {
-  load(tab, 4931, [])
+  load(tab, case_save(4931))
   become(tab, "a ship")
   send(tab, "Drains", ["None living"])
   if becomes_an_office { become(tab, "an office") }

@@ -1,6 +1,7 @@
 import test_tabs { BrowserTab, css, open_tab }
 import ../helpers {
-  become, date, get_as_far_as_drains, load, newest_certificate, objections, press, restart, send,
+  become, case_save, date, get_as_far_as_drains, load, newest_certificate, objections, press,
+  restart, send,
 }
 import ../rules/answers { Topic }
 import ../rules/branch { Form }
@@ -119,7 +120,10 @@ test "an answer that's neither clicked nor faxed follows the classification" {
 
 test "a faxed answer stands in a save that has only the fax, and no ticks" {
   tab = open_tab("/")
-  load(tab, 1, [:reclassify(:ship), :send(Form { department: :maps, answers: [:at_sea] })])
+  load(tab, case_save(1, [
+    :reclassify(:ship),
+    :send(Form { department: :maps, answers: [:at_sea] }),
+  ]))
   become(tab, "an office")
   tab.click("Maps")
   expect tab.is_checked("At sea")

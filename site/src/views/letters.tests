@@ -1,8 +1,8 @@
 import random
 import test_tabs { BrowserTab, css, open_tab }
 import ../helpers {
-  become, date, get_as_far_as_census, get_as_far_as_drains, ink_on_fax, load, newest_certificate,
-  objections, press, send,
+  become, case_save, date, get_as_far_as_census, get_as_far_as_drains, ink_on_fax, load,
+  newest_certificate, objections, press, send,
 }
 import ../rules/bureaucracy { Bureaucracy }
 import ../rules/generator { CaseNumber, case_for }
@@ -99,7 +99,7 @@ test "nothing that's been printed is reworded later" {
   var rng = random.new(number), made = List<Move>(), earlier = List<Text>()
   for _ in 0..30 {
     made.push(careless_move(edit rng, bureaucracy, made))
-    load(tab, number, made)
+    load(tab, case_save(number, made))
     lines = printed_lines(tab)
     expect lines.size > earlier.size and lines[..earlier.size] == earlier
     earlier = lines
