@@ -1,8 +1,9 @@
 // Plays careers through the page.
 import test_tabs { BrowserTab, css, open_tab, role, wait }
 import ./helpers {
-  become, befriend, career_253, career_save, check_board_fits, date, is_in_view, load, make_move,
-  open_by_number, paid_page_two, press, restart, saved_game, send, start_career, tin, wait_days,
+  become, befriend, career_253, career_save, check_board_fits, date, follow_route, is_in_view, load,
+  make_move, open_by_number, paid_page_two, press, restart, saved_game, send, start_career, tin,
+  wait_days,
 }
 import ./rules/generator { CaseNumber, case_for }
 
@@ -133,23 +134,6 @@ test "the career and its tin are beside the date on a phone" {
 
 const next_case = "Next case, with 20 more biscuits"
 
-fn make_first_two_moves(tab: BrowserTab) {
-  befriend(tab, "Fire", "Ms Ashby")
-  send(tab, "Fire", ["At sea", "None living"])
-}
-
-fn make_first_five_moves(tab: BrowserTab) {
-  make_first_two_moves(tab)
-  send(tab, "Drains", ["At sea", "Contemplation", "Enclose No. 1"])
-  become(tab, "a wetland")
-  send(tab, "Stationery", ["Migratory"])
-}
-
-fn make_six_moves(tab: BrowserTab) {
-  make_first_five_moves(tab)
-  send(tab, "Payroll", ["At sea", "Migratory", "Enclose No. 2", "Enclose No. 3"])
-}
-
 fn ledger(tab: BrowserTab) -> List<Text> { tab.texts(css(".ledger dt, .ledger dd")) }
 
 // Nothing on the page, or under "New case", makes a move or goes back to day 1.
@@ -163,8 +147,7 @@ fn check_case_is_closed(tab: BrowserTab) {
 
 test "a case that's won is closed, and going on brings 20 biscuits just once" {
   set_time_limit(120s)
-  tab = career_253()
-  make_six_moves(tab)
+  tab = career_253(moves: 6)
   for _ in 0..2 {
     expect tab.texts(css(".verdict")) == ["Branch 114 was reinstated on day 6, as a wetland."]
     expect tab.is_visible("14 biscuits left in the tin.") and tin(tab) == "14 biscuits left"
@@ -185,8 +168,7 @@ test "a case that's won is closed, and going on brings 20 biscuits just once" {
 
 test "the second click on the next case's button does nothing, whatever has appeared under it" {
   set_time_limit(120s)
-  tab = career_253()
-  make_six_moves(tab)
+  tab = career_253(moves: 6)
   tab.click(next_case)
   before = saved_game(tab)
   for label in ["Fax it to Payroll", "Befriend Mrs Okafor"] {
@@ -200,7 +182,7 @@ test "the second click on the next case's button does nothing, whatever has appe
 fn follow_official_procedure(tab: BrowserTab, career: Int) {
   for departments in 4..=8 {
     if departments > 4 { press(tab, next_case) }
-    for move in case_for(CaseNumber(departments * 1000 + career)).route { make_move(tab, move) }
+    follow_route(tab, CaseNumber(departments * 1000 + career))
   }
 }
 
@@ -246,7 +228,7 @@ test "winning on the last biscuit counts" {
   tab = career_253()
   wait_days(tab, 14)
   restart(tab, 4253)
-  make_six_moves(tab)
+  follow_route(tab, 4253)
   expect tab.is_visible("0 biscuits left in the tin.") and ledger(tab) == []
   press(tab, next_case)
   expect tab.is_visible("Case 5253") and tin(tab) == "20 biscuits left"
@@ -257,7 +239,7 @@ test "a career that's one biscuit short is over, also after a reload" {
   tab = career_253()
   wait_days(tab, 15)
   restart(tab, 4253)
-  make_first_five_moves(tab)
+  follow_route(tab, 4253, moves: 5)
   for _ in 0..2 {
     expect tab.texts(css(".newest h3")) == ["Licence to Staple"]
     expect standing(tab)
@@ -365,8 +347,7 @@ fn warnings(tab: BrowserTab) -> List<Text> {
 
 test "a single case of the same number leaves a career just as it stood" {
   set_time_limit(120s)
-  tab = career_253()
-  make_first_two_moves(tab)
+  tab = career_253(moves: 2)
   for label in ["Drains", "Herring"] { tab.click(label) }
 
   before = tab.screen()

@@ -6,7 +6,7 @@ import test_tabs { BrowserTab, css, open_blank_tab, open_tab, wait }
 import ./rules/branch { Form }
 import ./rules/correspondence { Step }
 import ./rules/departments { Department }
-import ./rules/generator { CaseNumber }
+import ./rules/generator { CaseNumber, case_for }
 import ./rules/moves { Move }
 
 // This is spelled apart from the page's own key, since changing that would lose everyone's game.
@@ -125,6 +125,12 @@ pub fn make_move(tab: BrowserTab, move: Move) {
   }
 }
 
+// Plays the official procedure of the case that's open, or as many of its moves as are asked for.
+pub fn follow_route(tab: BrowserTab, number: CaseNumber, moves: Int? = none) {
+  route = case_for(number).route
+  for move in route[..(moves else route.size)] { make_move(tab, move) }
+}
+
 // The first five moves of the first case's own route, which end on day 6.
 pub fn get_as_far_as_census(tab: BrowserTab) {
   befriend(tab, "Fire", "Ms Ashby")
@@ -132,13 +138,6 @@ pub fn get_as_far_as_census(tab: BrowserTab) {
   become(tab, "a ship")
   send(tab, "Maps")
   send(tab, "Census", ["None living"])
-}
-
-// Case 4253 on day 3, holding No. 1 from Fire. Drains wants it, and sends its copies to Fire.
-pub fn get_as_far_as_drains(tab: BrowserTab) {
-  load(tab, case_save(4253))
-  befriend(tab, "Fire", "Ms Ashby")
-  send(tab, "Fire", ["At sea", "None living"])
 }
 
 // The number and last day of the certificate on the newest sheet.
@@ -177,9 +176,20 @@ pub fn start_career(tab: BrowserTab, number: Str) {
   press(tab, "Start")
 }
 
-pub fn career_253() -> BrowserTab {
+// Career 253, so far along its first case, which is 4253. That one's route befriends Ms Ashby,
+// faxes Fire for No. 1 and Drains for No. 2, becomes a wetland, and faxes Stationery and then
+// Payroll. Drains wants Fire's certificate, and sends its copies to Fire.
+pub fn career_253(moves: Int = 0) -> BrowserTab {
   tab = open_tab("/")
   start_career(tab, "253")
+  follow_route(tab, 4253, moves: moves)
+  tab
+}
+
+// The same, as a single case.
+pub fn case_4253(moves: Int = 0) -> BrowserTab {
+  tab = open_on(case_save(4253))
+  follow_route(tab, 4253, moves: moves)
   tab
 }
 

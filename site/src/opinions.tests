@@ -2,8 +2,8 @@
 import random
 import test_tabs { BrowserTab, css, open_tab }
 import ./helpers {
-  befriend, career_253, case_save, date, load, make_move, objections, open_by_number, press,
-  restart, saved_game, send, tick_at_random, tin, wait_days,
+  befriend, career_253, case_save, date, load, objections, open_by_number, press, restart,
+  saved_game, send, tick_at_random, tin, wait_days,
 }
 import ./rules/generator { CaseNumber, case_for }
 import ./rules/rule_helpers { wander }
@@ -29,15 +29,6 @@ fn mistakes_after(tab: BrowserTab, clicks: [Str]) -> List<Text> {
   mistakes(tab)
 }
 
-// Befriends Ms Ashby, faxes Fire and Drains, becomes a wetland and faxes Stationery, or as many of
-// those as are asked for.
-fn career_253_after(count: Int) -> BrowserTab {
-  tab = career_253()
-  for move in case_for(4253).route[..count] { make_move(tab, move) }
-
-  tab
-}
-
 const no_payslip = "No valid Payslip from Payroll was enclosed."
 const none_living = "Staff must be declared as “None living”."
 
@@ -54,7 +45,7 @@ test "she lists Payroll's missing certificates, in a career, a single case and a
 }
 
 test "her opinion follows the ticks for free, and a form that she objects to can be sent" {
-  tab = career_253_after(1)
+  tab = career_253(moves: 1)
   sheets = tab.texts(css(".sheet"))
   expect mistakes_after(tab, ["Fire", "Swindon", "Three"]) == [none_living]
   expect mistakes_after(tab, ["None living"]) == []
@@ -65,7 +56,7 @@ test "her opinion follows the ticks for free, and a form that she objects to can
 }
 
 test "after a restart she remembers the notes, and not the friend" {
-  tab = career_253_after(1)
+  tab = career_253(moves: 1)
   restart(tab, 4253)
   expect mistakes_after(tab, ["Fire", "Swindon", "Three"]) == [no_payslip, none_living]
 }
@@ -79,7 +70,7 @@ test "she doesn't mention an answer that a friend waives" {
 
 test "she holds a carbon copy against the form until it fades" {
   set_time_limit(120s)
-  tab = career_253_after(3)
+  tab = career_253(moves: 3)
   clash: List<Text> = [
     "Whereabouts is “Swindon” on this form, but “At sea” on our carbon copy of your Permit to Drain of day 3.",
   ]
@@ -91,7 +82,7 @@ test "she holds a carbon copy against the form until it fades" {
 }
 
 test "she objects either way when the classification and the department want different answers" {
-  tab = career_253_after(4)
+  tab = career_253(moves: 4)
   expect mistakes_after(tab, ["Fire", "At sea", "None living"])
     == ["Your classification obliges you to declare Staff as “Migratory”."]
   expect mistakes_after(tab, ["Migratory"]) == [none_living]
@@ -99,7 +90,7 @@ test "she objects either way when the classification and the department want dif
 
 test "she compares the form with its enclosures, and says when one ran out" {
   set_time_limit(120s)
-  tab = career_253_after(5)
+  tab = career_253(moves: 5)
   clicks: List<Str> = ["Payroll", "Swindon", "Migratory", "Enclose No. 2", "Enclose No. 3"]
   expect mistakes_after(tab, clicks) == [
     "Whereabouts is “Swindon” on this form, but “At sea” on the enclosed Permit to Drain of day 3.",
@@ -125,7 +116,7 @@ test "she says the same of every answer, until a rejection reveals the one that'
 }
 
 test "she can't see anything wrong with a form whose only fault is a secret" {
-  tab = career_253_after(1)
+  tab = career_253(moves: 1)
   send(tab, "Fire", ["Swindon", "None living"])
   expect mistakes_after(tab, ["Drains", "Swindon"]) == []
   send(tab, "Drains")
@@ -134,7 +125,7 @@ test "she can't see anything wrong with a form whose only fault is a secret" {
 }
 
 test "reading every form changes nothing that's saved" {
-  tab = career_253_after(3)
+  tab = career_253(moves: 3)
   before = saved_game(tab)
   for department in ["Stationery", "Fire", "Drains", "Payroll"] {
     _ = mistakes_after(tab, [department])
@@ -166,7 +157,7 @@ test "the clerk then says just what she did, and any answer that wasn't pencille
 
 test "her opinion is just above the Fax button, and can be read on a phone" {
   set_time_limit(120s)
-  tab = career_253_after(4)
+  tab = career_253(moves: 4)
   width = each(320, 390)
   tab.resize(width, 760)
   expect mistakes_after(tab, ["Fire", "Swindon", "Three"]).size == 3

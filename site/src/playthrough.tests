@@ -1,7 +1,9 @@
 // Plays generated cases through the page's own controls, by the route that each comes with.
 import json { Json }
 import test_tabs { BrowserTab, css, open_tab }
-import ./helpers { card, case_save, date, days_on_fax, load, make_move, open_on, press, saved_game }
+import ./helpers {
+  card, case_save, date, days_on_fax, follow_route, load, make_move, open_on, press, saved_game,
+}
 import ./rules/correspondence { Correspondence, Step }
 import ./rules/generator { CaseNumber, case_for }
 import ./rules/moves { Move, replay }
@@ -12,8 +14,7 @@ test "a generated case's route wins in the page, in the official time" with test
   number: CaseNumber = each(4001, 5002, 6027, 7003, 8001)
   case = case_for(number)
   tab = open_on(case_save(number))
-  for move in case.route { make_move(tab, move) }
-
+  follow_route(tab, number)
   expect tab.texts(css("dd"))[..3] == ["{case.par()}", "{case.par()}", "0"]
 }
 
@@ -49,8 +50,7 @@ test "asking for page two after every move wins case 8435, which once went in ci
 test "a museum that wins on a Friday keeps the certificates that end that day" with test_tabs {
   set_time_limit(120s)
   tab = open_on(case_save(4001))
-  for move in case_for(4001).route { make_move(tab, move) }
-
+  follow_route(tab, 4001)
   expect date(tab) == "Day 10, Friday"
   expect days_on_fax(tab)
     == ["Faded, and useless", "1 day left", "1 day left", "3 days left", "5 days left"]

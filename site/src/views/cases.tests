@@ -1,6 +1,5 @@
 import test_tabs { css, open_tab, role }
-import ../helpers { career_253, date, make_move, open_by_number, press, saved_game, send, tin }
-import ../rules/generator { case_for }
+import ../helpers { career_253, date, open_by_number, press, saved_game, send, tin }
 
 with test_tabs
 
@@ -58,9 +57,7 @@ test "a restart keeps the pencilled notes, and clears the forms" {
 
 test "a career that's put aside between two cases is resumed at its win, and can go on" {
   set_time_limit(120s)
-  tab = career_253()
-  for move in case_for(4253).route { make_move(tab, move) }
-
+  tab = career_253(moves: 6)
   open_by_number(tab, "1")
   tab.reload()
   tab.click("New case")

@@ -1,10 +1,9 @@
 import test_tabs { BrowserTab, css, open_tab, role, wait }
 import ../helpers {
-  become, befriend, card, case_save, date, days_on_fax, get_as_far_as_census, ink_on_fax,
-  ink_on_floor, load, make_move, objections, press, send, wait_days,
+  become, befriend, card, case_save, date, days_on_fax, follow_route, get_as_far_as_census,
+  ink_on_fax, ink_on_floor, load, objections, press, send, wait_days,
 }
 import ../rules/departments { Department }
-import ../rules/generator { case_for }
 
 with test_tabs
 
@@ -100,8 +99,7 @@ test "a slow win meets expectations, leaves nothing to shred, and is retried wit
   set_time_limit(120s)
   tab = open_tab("/")
   wait_days(tab, 5)
-  for move in case_for(1).route { make_move(tab, move) }
-
+  follow_route(tab, 1)
   expect tab.texts(css(".verdict")) == ["Branch 114 was reinstated on day 12, as a ship."]
   expect tab.texts(css("dd")) == ["12", "7", "0", "3", "0"]
   expect tab.texts(css(".appraisal")) == ["Meets expectations, of which there were none."]

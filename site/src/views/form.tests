@@ -1,7 +1,6 @@
 import test_tabs { BrowserTab, css, open_tab }
 import ../helpers {
-  become, case_save, date, get_as_far_as_drains, load, newest_certificate, objections, press,
-  restart, send,
+  become, case_4253, case_save, date, load, newest_certificate, objections, press, restart, send,
 }
 import ../rules/answers { Topic }
 import ../rules/branch { Form }
@@ -130,16 +129,16 @@ test "a faxed answer stands in a save that has only the fax, and no ticks" {
 }
 
 // On day 4, Drains rejects a form for its answer. It encloses No. 1, though No. 2 is newer.
-fn be_rejected_with_the_older_one(tab: BrowserTab) {
-  get_as_far_as_drains(tab)
+fn rejected_with_the_older_one() -> BrowserTab {
+  tab = case_4253(moves: 2)
   send(tab, "Fire", ["Swindon", "None living"])
   send(tab, "Drains", ["Swindon", "Paperclips", "Enclose No. 1"])
   expect objections(tab).first() == "Whereabouts must be declared as “At sea”."
+  tab
 }
 
 test "a chosen certificate stays chosen after a rejection, but not after an approval" {
-  tab = open_tab("/")
-  be_rejected_with_the_older_one(tab)
+  tab = rejected_with_the_older_one()
   expect tab.is_checked("Enclose No. 1")
   tab.reload()
   tab.click("Drains")
@@ -150,8 +149,7 @@ test "a chosen certificate stays chosen after a rejection, but not after an appr
 }
 
 test "a chosen certificate stays chosen until it fades" {
-  tab = open_tab("/")
-  be_rejected_with_the_older_one(tab)
+  tab = rejected_with_the_older_one()
   for _ in 0..3 { press(tab, "Wait a day") }
 
   expect date(tab) == "Day 8, Wednesday" and tab.is_checked("Enclose No. 1")
@@ -160,16 +158,14 @@ test "a chosen certificate stays chosen until it fades" {
 }
 
 test "choosing to enclose nothing stands after the rejection that it earns" {
-  tab = open_tab("/")
-  get_as_far_as_drains(tab)
+  tab = case_4253(moves: 2)
   send(tab, "Drains", ["At sea", "Paperclips", "Enclose nothing from Fire"])
   expect objections(tab) == ["No valid Notice of No Fire from Fire was enclosed."]
   expect tab.is_checked("Enclose nothing from Fire")
 }
 
 test "a box that's chosen while it's ticked already doesn't give way to a newer certificate" {
-  tab = open_tab("/")
-  get_as_far_as_drains(tab)
+  tab = case_4253(moves: 2)
   tab.click("Drains")
   expect tab.is_checked("Enclose No. 1")
   is_chosen = each(true, false)
@@ -180,8 +176,7 @@ test "a box that's chosen while it's ticked already doesn't give way to a newer 
 }
 
 test "an enclosure can be chosen with the arrow keys" {
-  tab = open_tab("/")
-  get_as_far_as_drains(tab)
+  tab = case_4253(moves: 2)
   tab.click("Drains")
   tab.press_in("Enclose No. 1", "down")
   expect tab.is_checked("Enclose nothing from Fire")

@@ -1,8 +1,8 @@
 import random
 import test_tabs { BrowserTab, css, open_tab }
 import ../helpers {
-  become, case_save, date, get_as_far_as_census, get_as_far_as_drains, ink_on_fax, load,
-  newest_certificate, objections, press, send,
+  become, case_4253, case_save, date, get_as_far_as_census, ink_on_fax, load, newest_certificate,
+  objections, press, send,
 }
 import ../rules/bureaucracy { Bureaucracy }
 import ../rules/generator { CaseNumber, case_for }
@@ -50,25 +50,23 @@ test "an old rejection is worded as of its own day, as a certificate fades and i
 }
 
 // Leaves two carbon copies on Fire's desk, which disagree about something that it doesn't ask.
-fn tell_drains_two_stories(tab: BrowserTab) {
-  get_as_far_as_drains(tab)
-  send(tab, "Drains", ["At sea", "Contemplation", "Enclose No. 1"])
+fn two_stories_told_to_drains() -> BrowserTab {
+  tab = case_4253(moves: 3)
   send(tab, "Drains", ["At sea", "Paperclips", "Enclose No. 1"])
   tab.click("Fire")
   expect tab.count(css(".carbon-copy")) == 2
+  tab
 }
 
 test "two carbon copies that disagree only with each other reject nothing" {
-  tab = open_tab("/")
-  tell_drains_two_stories(tab)
+  tab = two_stories_told_to_drains()
   send(tab, "Fire", ["At sea", "None living"])
   expect objections(tab) == []
   expect newest_certificate(tab) == ["Certificate No. 4", "Valid for 6 days, through day 11"]
 }
 
 test "a form that disagrees with one of those copies is rejected for that alone" {
-  tab = open_tab("/")
-  tell_drains_two_stories(tab)
+  tab = two_stories_told_to_drains()
   send(tab, "Fire", ["Swindon", "None living"])
   expect objections(tab) == [
     "Whereabouts is “Swindon” on this form, but “At sea” on our carbon copy of your Permit to Drain of day 3.",
