@@ -1,13 +1,15 @@
 // Steps and questions that the page's tests share. Those that need no page are in
 // rules/rule_helpers.tests.
-import json
+import json { Json }
 import random { Rng }
 import test_tabs { BrowserTab, css, open_blank_tab, open_tab, wait }
 import ./rules/branch { Form }
-import ./rules/correspondence { Step }
+import ./rules/correspondence { Correspondence, Step }
 import ./rules/departments { Department }
+import ./rules/first_case { first_case }
 import ./rules/generator { CaseNumber, case_for }
-import ./rules/moves { Move }
+import ./rules/moves { Move, replay }
+import ./words/wording
 
 // This is spelled apart from the page's own key, since changing that would lose everyone's game.
 const save_key = "kindly-resend-page-two"
@@ -206,3 +208,23 @@ pub fn restart(tab: BrowserTab, number: CaseNumber) {
 }
 
 pub const paid_page_two = "Stuck? Ask for page two Costs 4 biscuits"
+
+// Shows case 1 after so many of its route's moves, with the folder open at `divider`.
+pub fn set_scene(tab: BrowserTab, moves_made: Int, divider: Str) {
+  load(tab, case_save(1, first_case.route[..moves_made]))
+  tab.reload()
+  if tab.is_visible(divider) { tab.click(divider) }
+}
+
+data Save is Json { case_number: CaseNumber, steps: List<Step> }
+
+// The move that the first line of the newest page two asks for. The save has to hold the whole
+// route, or the next page two couldn't keep to it.
+pub fn first_advice(tab: BrowserTab) -> Move {
+  save = json.decode<Save>(saved_game(tab) else "")
+  some(:page_two([move, ..])) = save.steps.last() else panic("no page two")
+  expect tab.texts(css(".newest .procedure li")).first() == wording.instruction(move)
+  bureaucracy = case_for(save.case_number).bureaucracy
+  expect replay(bureaucracy, Correspondence(bureaucracy, save.steps).advised_route).is_reinstated()
+  move
+}

@@ -1,13 +1,159 @@
-// Opens the page on saves that are sound, and on saves that can't be read.
+// Reloads and tabs come first, then saves from older versions, and then saves that can't be read.
 import json
 import random
-import test_tabs { BrowserTab, css, open_blank_tab, open_tab, role }
+import test_tabs { BrowserTab, css, open_blank_tab, open_tab, role, wait }
 import ./helpers {
-  date, is_in_view, load, open_on, press, saved_game, start_career, tin, unread_save,
+  case_save, date, first_advice, is_in_view, load, make_move, open_on, press, saved_game, send,
+  set_scene, start_career, tick_at_random, tin, unread_save,
 }
+import ./rules/first_case { first_case }
 import ./rules/saved { Saved, scores_in }
 
 with test_tabs
+
+// All that's shown for each department in case 1, which includes the boxes that are ticked.
+fn screens(tab: BrowserTab) -> List<Text> {
+  first_case.bureaucracy.desks.map(desk => {
+    tab.click(desk.department.label)
+    tab.screen()
+  })
+}
+
+test "whatever has been done in one tab is there in another, and after a reload" {
+  set_time_limit(120s)
+  var rng = random.new(each(0..6))
+  tab = open_tab("/")
+  load(tab, case_save(1, first_case.route[..5]))
+  for _ in 0..6 {
+    department = first_case.bureaucracy.desks[rng.below(5)].department
+    tab.click(department.label)
+    tick_at_random(tab, edit rng, 1.0)
+    if rng.chance(0.3) { press(tab, "Fax it to {department.label}") }
+  }
+
+  shown = screens(tab)
+  expect screens(open_tab("/")) == shown
+  tab.reload()
+  expect screens(tab) == shown
+}
+
+test "two tabs play the same game" {
+  one = open_tab("/")
+  other = open_tab("/")
+  one.click("Wait a day")
+  press(other, "Wait a day")
+  expect date(one) == "Day 3, Wednesday" and date(other) == "Day 3, Wednesday"
+}
+
+test "a tab that has been asleep doesn't fax its form to a case that it hasn't seen" {
+  tab = open_tab("/")
+  load(tab, `{"case_number": 6001}`, is_heard: false)
+  send(tab, "Payroll")
+  expect tab.is_visible("Case 6001") and date(tab) == "Day 1, Monday"
+}
+
+test "a tab that has slept through the save's removal catches up, and writes nothing" {
+  tab = open_tab("/")
+  press(tab, "Wait a day")
+  load(tab, none, is_heard: false)
+  press(tab, "Wait a day")
+  expect date(tab) == "Day 1, Monday" and saved_game(tab) is none
+}
+
+// The clicks for each way in which the page changes its game.
+const changes: List<List<Text>> = [
+  ["Wait a day"],
+  ["Stuck? Ask for page two"],
+  ["Migratory"],
+  ["Enclose nothing from Fire"],
+  ["Fax it to Payroll"],
+  ["Befriend Mrs Okafor"],
+  ["Reclassification", "Become a museum"],
+  ["New case", "Local, 4 departments"],
+  ["New case", "Restart case 1, keeping my notes"],
+]
+
+test "a control changes the saved game only if that's the one on the screen" {
+  set_time_limit(120s)
+  clicks = each(changes)
+  tab = open_tab("/")
+  for unseen in [none, some(case_save(6001)), some(case_save(1, first_case.route[..6]))] {
+    set_scene(tab, 5, "Application")
+    if unseen is some(text) { load(tab, text, is_heard: false) }
+
+    before = saved_game(tab)
+    for label in clicks { tab.click(label) }
+
+    wait(1s)
+    expect (saved_game(tab) == before) == (unseen is not none)
+
+    // Either way, the tab ends up showing the game that's saved.
+    tab.click("Payroll")
+    shown = tab.screen()
+    tab.reload()
+    expect tab.screen() == shown
+  }
+}
+
+test "the game goes on while it can't be saved, and is saved whole once it can" {
+  tab = open_tab("/")
+  press(tab, "Wait a day")
+  tab.set_storage_full(true)
+  tab.click("Migratory")
+  for _ in 0..2 { press(tab, "Wait a day") }
+
+  expect date(tab) == "Day 4, Thursday"
+  tab.set_storage_full(false)
+  press(tab, "Wait a day")
+  tab.reload()
+  expect date(tab) == "Day 5, Friday" and tab.is_checked("Migratory")
+}
+
+test "a save from before forms were kept still loads" {
+  tab = open_tab("/")
+  old_save = `{"case_number":6001,"steps":[{"move":"wait"}],"old_notes":[]}`
+  load(tab, old_save)
+  tab.reload()
+  expect tab.is_visible("Case 6001") and date(tab) == "Day 2, Tuesday"
+}
+
+// Plays the first line of page two, again and again, until the branch is paid.
+fn follow_page_two(tab: BrowserTab) {
+  for _ in 0..30 {
+    if tab.is_visible("You exist.") { return }
+    press(tab, "Stuck? Ask for page two")
+    make_move(tab, first_advice(tab))
+  }
+
+  panic("page two didn't get the branch paid")
+}
+
+// This was saved when case 5946 had other rules, and Archives insisted on "Three".
+const save_of_older_5946 = """
+  \{"case_number": 5946, "steps": [
+    \{"move": \{"befriend": "archives"}},
+    \{"move": \{"reclassify": "monastery"}},
+    \{"move": \{"send": \{"department": "stationery", "answers": ["last_tuesday"], "enclosures": []}}},
+    \{"page_two": [\{"send": \{"department": "maps", "answers": ["herring"], "enclosures": [0]}}]},
+    \{"move": \{"send": \{"department": "maps", "answers": ["herring"], "enclosures": [0]}}}
+  ], "old_notes": [\{"department": "archives", "answer": "three"}]}
+  """
+
+test "a game saved under a case's older rules can still be won" {
+  set_time_limit(120s)
+  tab = open_tab("/")
+  load(tab, save_of_older_5946)
+  expect tab.is_visible("Case 5946") and date(tab) == "Day 6, Monday"
+  follow_page_two(tab)
+}
+
+test "a note that was made under a case's older rules isn't pencilled on its form" {
+  tab = open_tab("/")
+  load(tab, save_of_older_5946)
+  tab.click("Archives")
+  expect tab.texts(css(".boxes ~ .pencil"))
+    == ["They insist on “None living”.", "As a monastery, we must say “Contemplation”."]
+}
 
 const notice = "Some or all of your saved game couldn't be read."
 const sound = `{"case_number":4253,"scores":{"best":[[253,51]]}}`
