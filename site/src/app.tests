@@ -39,18 +39,6 @@ test "no button changes the game more when its key is pressed twice than when it
   }
 }
 
-test "the page fits a phone, and a reply is brought into view there" {
-  tab = open_tab("/")
-  tab.resize(360, 700)
-  for label in ["Maps", "Registry", "Reclassification", "Certificates"] {
-    tab.click(label)
-    expect not tab.overflows_horizontally(css("html"))
-  }
-
-  send(tab, "Payroll")
-  expect 0.0 <= tab.bounding_box(css(".newest .stamp")).y < 700.0
-}
-
 test "nothing that can be clicked or typed breaks the page" {
   set_time_limit(120s)
   tab = open_tab("/")

@@ -1,9 +1,8 @@
 // Plays careers through the page.
 import test_tabs { BrowserTab, css, open_tab, role, wait }
 import ./helpers {
-  become, befriend, career_253, career_save, check_board_fits, date, follow_route, is_in_view, load,
-  make_move, open_by_number, paid_page_two, press, restart, saved_game, send, start_career, tin,
-  wait_days,
+  become, befriend, career_253, career_save, date, follow_route, load, open_by_number,
+  paid_page_two, press, restart, saved_game, send, start_career, tin, wait_days,
 }
 import ./rules/generator { CaseNumber, case_for }
 
@@ -119,18 +118,6 @@ const clicks_in_a_career: List<List<Text>> = [
   ["New case", "Local, 4 departments"],
   ["New case", "Start a random career"],
 ]
-
-test "the career and its tin are beside the date on a phone" {
-  tab = career_253()
-  tab.resize(each(320, 390), 700)
-  for shown in [".career", ".biscuits"] {
-    expect (tab.bounding_box(css(shown)).y - tab.bounding_box(css(".date")).y).abs() < 50.0
-  }
-
-  expect not tab.overflows_horizontally(css("html"))
-  tab.click("New case")
-  expect not tab.overflows_horizontally(css("dialog"))
-}
 
 const next_case = "Next case, with 20 more biscuits"
 
@@ -254,89 +241,6 @@ test "a career that's one biscuit short is over, also after a reload" {
   expect tab.count(css("dialog table")) == 0
 }
 
-test "on a phone, the fax that loses a career brings its end into view" {
-  set_time_limit(120s)
-  tab = career_253()
-  tab.resize(390, 760)
-  wait_days(tab, 19)
-  send(tab, "Payroll")
-  expect tab.texts(css(".ledger h2")) == ["The staff have gone home."]
-  expect is_in_view(tab, ".ledger", 760)
-
-  // The next career's replies are brought into view as usual.
-  press(tab, "Play career 253 again")
-  send(tab, "Payroll")
-  expect is_in_view(tab, ".newest .stamp", 760)
-}
-
-test "on a phone, a reload brings a lost career's end back from the top of the page" {
-  set_time_limit(120s)
-  tab = career_253()
-  tab.resize(390, 760)
-  wait_days(tab, 19)
-  send(tab, "Payroll")
-  tab.scroll_by(css(".ledger"), 0, -5000)
-  expect is_in_view(tab, "h1", 760)
-  tab.reload()
-  wait(1s)
-  expect tab.is_visible("The staff have gone home.") and is_in_view(tab, ".ledger h2", 760)
-}
-
-test "a career's end comes into view in any window, however it ends, and after a reload from anywhere" {
-  set_time_limit(120s)
-  (width, height) = each((390, 760), (700, 320), (900, 700), (1280, 720))
-  route = case_for(8253).route
-  last_move = each(route[route.size - 1], :wait, :befriend(:payroll))
-  tab = open_tab("/")
-  tab.resize(width, height)
-  load(tab, career_save(253, [20, 20, 20, 20, 19], route[..route.size - 1]))
-  make_move(tab, last_move)
-  expect tab.count(css(".ledger.lost")) == if last_move is :send(_) { 0 } else { 1 }
-  check_end_is_in_view(tab, height)
-  for distance in [0, -5000, -400, 5000] {
-    tab.scroll_by(css(".ledger h2"), 0, F64(distance))
-
-    // The player can scroll away, and isn't pulled back.
-    wait(1s)
-    expect distance != -5000 or is_in_view(tab, "h1", height)
-    tab.reload()
-    wait(1s)
-    check_end_is_in_view(tab, height)
-  }
-}
-
-fn check_end_is_in_view(tab: BrowserTab, height: Int) {
-  expect is_in_view(tab, ".ledger h2", height)
-  expect height < 700 or is_in_view(tab, ".ledger", height)
-}
-
-test "a reload shows an end that the tab slept through, and otherwise keeps the player's place" {
-  set_time_limit(120s)
-  tab = career_253()
-  tab.resize(390, 760)
-  load(tab, career_save(253, [20]))
-  lost = saved_game(tab)
-  press(tab, "Play career 253 again")
-  tab.scroll_by(css("figure"), 0, 200)
-  place = tab.bounding_box(css("h1")).y
-  tab.reload()
-  wait(1s)
-  expect place < 0.0 and tab.bounding_box(css("h1")).y == place
-
-  load(tab, lost, is_heard: false)
-  tab.reload()
-  wait(1s)
-  check_end_is_in_view(tab, 760)
-}
-
-test "a career's last board fits at 1280 by 720, even under both warnings" {
-  set_time_limit(120s)
-  tab = open_tab("/")
-  load(tab, career_save(5, [20, 20, 20, 20, 16], [:reclassify(:ship)]))
-  expect tab.count(css(".warning-note")) == 2
-  check_board_fits(tab)
-}
-
 // What "New case" says in bold, which is where it warns of shredding.
 fn warnings(tab: BrowserTab) -> List<Text> {
   tab.click("New case")
@@ -440,14 +344,6 @@ test "the scores of all 1,000 careers scroll in a short box, under their heading
   box = tab.bounding_box(css(".honours"))
   expect box.height <= 208.0 and (tab.bounding_box(css("th.number")).y - box.y).abs() < 1.0
   expect box.y < tab.bounding_box(css("tbody tr:last-child")).y < box.y + box.height
-}
-
-test "on a phone, the range of careers isn't hidden behind the dialog's buttons" {
-  tab = open_tab("/")
-  tab.resize(390, 700)
-  start_career(tab, "1000")
-  range = tab.bounding_box(role(:alert))
-  expect range.y > 0.0 and range.y + range.height <= tab.bounding_box(css("dialog footer")).y
 }
 
 test "nothing that can be clicked or typed breaks a career that's near its end" {

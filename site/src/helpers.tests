@@ -153,19 +153,6 @@ pub fn is_in_view(tab: BrowserTab, selector: Str, height: Int) -> Bool {
   box.y > -1.0 and box.y + box.height < F64(height) + 1.0
 }
 
-// At 1280 by 720, all eight cards and the legend are in view, at a size that can be read.
-pub fn check_board_fits(tab: BrowserTab) {
-  tab.resize(1280, 720)
-  wait(1s)
-  cards = tab.bounding_boxes(css(".index-card"))
-  expect cards.size == 8 and cards.all(it => it.width > 88.0 and it.height > 38.0)
-  picture = tab.bounding_box(css("figure svg"))
-  expect picture.width > 360.0 and (picture.width / picture.height - 800.0 / 430.0).abs() < 0.01
-  for box in cards + [tab.bounding_box(css(".legend")), picture] {
-    expect box.y >= 0.0 and box.y + box.height <= 720.0
-  }
-}
-
 pub fn open_by_number(tab: BrowserTab, number: Str) {
   tab.click("New case")
   tab.type("Or open a case by its number", number)

@@ -314,11 +314,3 @@ test "a change ends the notice even while storage is full, and the scores are sa
   tab.reload()
   expect date(tab) == "Day 3, Wednesday" and scores(tab) == ["253", "51"]
 }
-
-test "a board of eight still fits under the notice" {
-  tab = open_on(`{"case_number":8253}`)
-  load(tab, "")
-  expect tab.is_visible(notice)
-  tab.resize(1280, 720)
-  expect is_in_view(tab, ".board", 720)
-}

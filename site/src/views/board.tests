@@ -1,5 +1,5 @@
 import test_tabs { BoundingBox, BrowserTab, css, open_tab, wait }
-import ../helpers { befriend, case_save, check_board_fits, load, send }
+import ../helpers { befriend, career_save, case_save, is_in_view, load, open_on, send }
 import ../rules/generator { CaseNumber, case_for }
 
 with test_tabs
@@ -141,8 +141,37 @@ fn is_under(point: BoundingBox, badge: BoundingBox) -> Bool {
   across.hypot(down) < badge.width / 2.0 + 2.0
 }
 
+// At 1280 by 720, all eight cards and the legend are in view, at a size that can be read.
+fn check_board_fits(tab: BrowserTab) {
+  tab.resize(1280, 720)
+  wait(1s)
+  cards = tab.bounding_boxes(css(".index-card"))
+  expect cards.size == 8 and cards.all(it => it.width > 88.0 and it.height > 38.0)
+  picture = tab.bounding_box(css("figure svg"))
+  expect picture.width > 360.0 and (picture.width / picture.height - 800.0 / 430.0).abs() < 0.01
+  for box in cards + [tab.bounding_box(css(".legend")), picture] {
+    expect box.y >= 0.0 and box.y + box.height <= 720.0
+  }
+}
+
 test "a board of eight fits a window of 1280 by 720 without scrolling" {
   tab = open_tab("/")
   load(tab, case_save(each(8005, 8253, 8483)))
   check_board_fits(tab)
+}
+
+test "a career's last board fits at 1280 by 720, even under both warnings" {
+  set_time_limit(120s)
+  tab = open_tab("/")
+  load(tab, career_save(5, [20, 20, 20, 20, 16], [:reclassify(:ship)]))
+  expect tab.count(css(".warning-note")) == 2
+  check_board_fits(tab)
+}
+
+test "a board of eight still fits under the notice of a save that can't be read" {
+  tab = open_on(`{"case_number":8253}`)
+  load(tab, "")
+  expect tab.is_visible("Some or all of your saved game couldn't be read.")
+  tab.resize(1280, 720)
+  expect is_in_view(tab, ".board", 720)
 }

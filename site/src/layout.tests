@@ -1,15 +1,39 @@
-// Measures buttons in narrow windows, to see that none is cut off.
-import test_tabs { BoundingBox, BrowserTab, css, open_blank_tab, wait }
-import ./helpers { career_save, case_save, load, make_move, open_by_number, start_career }
+// Measures the page and its dialogs in narrow windows, to see that nothing sticks out or is cut
+// off.
+import test_tabs { BoundingBox, BrowserTab, css, open_blank_tab, open_tab, wait }
+import ./helpers {
+  career_253, career_save, case_save, load, make_move, open_by_number, start_career,
+}
 import ./rules/generator { case_for }
 
 with test_tabs
 
+test "the page fits a phone" {
+  tab = open_tab("/")
+  tab.resize(360, 700)
+  for label in ["Maps", "Registry", "Reclassification", "Certificates"] {
+    tab.click(label)
+    expect not tab.overflows_horizontally(css("html"))
+  }
+}
+
+test "the career and its tin are beside the date on a phone" {
+  tab = career_253()
+  tab.resize(each(320, 390), 700)
+  for shown in [".career", ".biscuits"] {
+    expect (tab.bounding_box(css(shown)).y - tab.bounding_box(css(".date")).y).abs() < 50.0
+  }
+
+  expect not tab.overflows_horizontally(css("html"))
+  tab.click("New case")
+  expect not tab.overflows_horizontally(css("dialog"))
+}
+
 // A touch screen has larger buttons.
-fn open_window(width: Int, has_touch: Bool) -> BrowserTab {
+fn open_window(width: Int, has_touch: Bool, height: Int = 568) -> BrowserTab {
   tab = open_blank_tab()
   if has_touch { tab.add_touch_screen() }
-  tab.resize(width, 568)
+  tab.resize(width, height)
   tab.visit("/")
   tab
 }
@@ -82,9 +106,10 @@ test "nor is any on the page, in play or at any ending" {
   check_buttons(tab, [".ending"])
 }
 
-test "a touch screen's larger buttons don't hide the range of careers" {
-  tab = open_window(320, true)
+test "on a phone, the range of careers isn't hidden behind the dialog's buttons" {
+  (width, height, has_touch) = each((320, 568, true), (390, 700, false))
+  tab = open_window(width, has_touch, height: height)
   start_career(tab, "1000")
   range = tab.bounding_box(css("dialog [role=alert]"))
-  expect range.y + range.height <= tab.bounding_box(css("dialog footer")).y
+  expect range.y > 0.0 and range.y + range.height <= tab.bounding_box(css("dialog footer")).y
 }
