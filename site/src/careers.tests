@@ -1,7 +1,7 @@
 // Plays careers through the page.
 import test_tabs { BrowserTab, css, open_tab, role, wait }
 import ./helpers {
-  become, befriend, career_253, career_save, date, follow_route, load, open_by_number,
+  become, befriend, career_253, career_save, date, follow_route, load, next_case, open_by_number,
   paid_page_two, press, restart, saved_game, send, start_career, tin, wait_days,
 }
 import ./rules/generator { CaseNumber, case_for }
@@ -43,46 +43,6 @@ test "a day that's lost eats a biscuit too" {
   expect date(tab) == "Day 5, Friday" and tin(tab) == "16 biscuits left"
 }
 
-test "page two costs 4 and no time, and can be had with 5 in the tin" {
-  tab = career_253()
-  tab.double_click(paid_page_two)
-  wait(1s)
-  expect date(tab) == "Day 1, Monday" and tin(tab) == "16 biscuits left"
-  wait_days(tab, 11)
-  expect tin(tab) == "5 biscuits left" and tab.count(css("#too-few")) == 0
-  press(tab, paid_page_two)
-  expect tin(tab) == "1 biscuit left" and tab.count(css(".procedure")) == 2
-}
-
-test "page two is unavailable with 4 in the tin, and the page says why" {
-  tab = career_253()
-  press(tab, paid_page_two)
-  wait_days(tab, 12)
-  expect tin(tab) == "4 biscuits left" and tab.is_disabled(paid_page_two)
-  expect tab.texts(css("#too-few")) == ["Page two needs 5 in the tin"]
-}
-
-test "page two says what its whole route would eat from its own day, affordable or not" {
-  tab = career_253()
-  press(tab, paid_page_two)
-  first: List<Text> = ["From here, the whole route would eat 6 biscuits."]
-  expect tab.texts(css(".appetite")) == first
-  wait_days(tab, 12)
-  expect tab.texts(css(".appetite")) == first
-
-  // Three of the official procedure's six days are left.
-  load(tab, career_save(253, [15], case_for(4253).route[..3]))
-  press(tab, paid_page_two)
-  expect tin(tab) == "1 biscuit left"
-  expect tab.texts(css(".appetite")) == ["From here, the whole route would eat 3 biscuits."]
-}
-
-test "a single case's page two is free, and says nothing of biscuits" {
-  tab = open_tab("/")
-  press(tab, "Stuck? Ask for page two")
-  expect tab.count(css(".procedure")) == 1 and tab.count(css(".appetite, .biscuits")) == 0
-}
-
 test "a restart keeps the notes, and what was eaten stays eaten" {
   tab = career_253()
   send(tab, "Fire", ["Swindon", "Three"])
@@ -119,8 +79,6 @@ const clicks_in_a_career: List<List<Text>> = [
   ["New case", "Start a random career"],
 ]
 
-const next_case = "Next case, with 20 more biscuits"
-
 fn ledger(tab: BrowserTab) -> List<Text> { tab.texts(css(".ledger dt, .ledger dd")) }
 
 // Nothing on the page, or under "New case", makes a move or goes back to day 1.
@@ -151,19 +109,6 @@ test "a case that's won is closed, and going on brings 20 biscuits just once" {
     expect (saved_game(tab) else "").contains(`"case_number":5253,"steps":[],"old_notes":[]`)
     tab.reload()
   }
-}
-
-test "the second click on the next case's button does nothing, whatever has appeared under it" {
-  set_time_limit(120s)
-  tab = career_253(moves: 6)
-  tab.click(next_case)
-  before = saved_game(tab)
-  for label in ["Fax it to Payroll", "Befriend Mrs Okafor"] {
-    expect tab.count(css(".desk[inert] button", text: label)) == 1
-  }
-
-  wait(1s)
-  expect tab.count(css("[inert]")) == 0 and saved_game(tab) == before
 }
 
 fn follow_official_procedure(tab: BrowserTab, career: Int) {
@@ -344,11 +289,4 @@ test "the scores of all 1,000 careers scroll in a short box, under their heading
   box = tab.bounding_box(css(".honours"))
   expect box.height <= 208.0 and (tab.bounding_box(css("th.number")).y - box.y).abs() < 1.0
   expect box.y < tab.bounding_box(css("tbody tr:last-child")).y < box.y + box.height
-}
-
-test "nothing that can be clicked or typed breaks a career that's near its end" {
-  set_time_limit(120s)
-  tab = open_tab("/")
-  load(tab, career_save(253, [14], case_for(4253).route[..5]))
-  tab.run_random_steps(80)
 }

@@ -215,3 +215,5 @@ pub fn first_advice(tab: BrowserTab) -> Move {
   expect replay(bureaucracy, Correspondence(bureaucracy, save.steps).advised_route).is_reinstated()
   move
 }
+
+pub const next_case = "Next case, with 20 more biscuits"

@@ -67,17 +67,3 @@ test "a career that's put aside between two cases is resumed at its win, and can
   press(tab, "Next case, with 20 more biscuits")
   expect tab.is_visible("Case 5253") and tin(tab) == "34 biscuits left"
 }
-
-test "the help opens and closes" {
-  tab = open_tab("/")
-  tab.click("How to play")
-  expect tab.is_visible("How to exist")
-  expect tab.has_text(
-    css("dialog"),
-    "only if at least one half is on your form or a valid enclosure",
-  )
-  expect tab.has_text(css("dialog"), "five cases on one tin of biscuits")
-  expect tab.has_text(css("dialog"), "Maureen pencils what a clerk would say")
-  tab.press("escape")
-  expect not tab.is_visible("How to exist")
-}

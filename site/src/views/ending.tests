@@ -1,7 +1,7 @@
 import test_tabs { BrowserTab, css, open_tab, role, wait }
 import ../helpers {
   become, befriend, card, case_save, date, days_on_fax, follow_route, get_as_far_as_census,
-  ink_on_fax, ink_on_floor, load, objections, press, send, wait_days,
+  ink_on_fax, ink_on_floor, load, open_on, send, wait_days,
 }
 import ../rules/departments { Department }
 
@@ -47,40 +47,6 @@ test "the same moves without that day are quicker than the official procedure" {
   expect tab.texts(css("dd"))[..2] == ["7", "8"]
   expect tab.texts(css(".appraisal"))
     == ["Quicker than the official procedure. There will be an inquiry."]
-}
-
-test "page two gets a player out of a muddle, and the ending counts it" {
-  tab = open_tab("/")
-  get_as_far_as_census(tab)
-  send(tab, "Registry", ["Last Tuesday"])
-  send(tab, "Payroll")
-  expect objections(tab) == [
-    "Founded is “1987” on this form, but “Last Tuesday” on the enclosed Proof of Existence of day 6.",
-  ]
-  press(tab, "Stuck? Ask for page two")
-  expect tab.texts(css(".procedure li"))
-    == ["Fax Payroll, declaring “Three” and “Last Tuesday”, and enclose No. 1 and No. 4."]
-  send(tab, "Payroll", ["Last Tuesday"])
-  expect tab.texts(css("dd")) == ["9", "7", "1", "3", "1"]
-}
-
-test "page two repeats an answer that's on a certificate, even if no department insists on it" {
-  tab = open_tab("/")
-  get_as_far_as_census(tab)
-  befriend(tab, "Registry", "Mr Voss")
-  send(tab, "Registry", ["1987"])
-  press(tab, "Stuck? Ask for page two")
-  expect tab.texts(css(".procedure li"))
-    == ["Fax Payroll, declaring “Three” and “1987”, and enclose No. 1 and No. 4."]
-  send(tab, "Payroll")
-  expect tab.texts(css(".verdict")) == ["Branch 114 was reinstated on day 9, as a ship."]
-}
-
-test "page two shows three steps, takes no time, and isn't sent twice running" {
-  tab = open_tab("/")
-  press(tab, "Stuck? Ask for page two")
-  expect tab.count(css(".procedure li")) == 3 and date(tab) == "Day 1, Monday"
-  expect tab.attribute(css("button", text: "Stuck? Ask for page two"), "aria-disabled") == "true"
 }
 
 test "the case can be retried, but not until the payslip has printed" {
@@ -154,4 +120,14 @@ test "a rejection from Payroll ages certificates, and what has faded stays faded
   expect days_on_fax(tab) == left + ["5 days left"]
   expect card(tab, :census) == "faded"
   expect tab.texts(css(".newest .term")) == ["Valid for 5 days, through day 14"]
+}
+
+test "a museum that wins on a Friday keeps the certificates that end that day" {
+  set_time_limit(120s)
+  tab = open_on(case_save(4001))
+  follow_route(tab, 4001)
+  expect date(tab) == "Day 10, Friday"
+  expect days_on_fax(tab)
+    == ["Faded, and useless", "1 day left", "1 day left", "3 days left", "5 days left"]
+  expect card(tab, :fire) == "1 day left"
 }

@@ -1,4 +1,4 @@
-// Reads Maureen's opinion back from the page.
+// Reads Maureen's opinion back from the page. The rule behind it is tested in rules/opinion.tests.
 import random
 import test_tabs { BrowserTab, css, open_tab }
 import ./helpers {
