@@ -54,6 +54,8 @@ pub fn press(tab: BrowserTab, label: Str) {
 
 pub fn date(tab: BrowserTab) -> Text { tab.texts(css(".date")).join("") }
 
+pub fn standing(tab: BrowserTab) -> List<Text> { tab.texts(css(".standing p")) }
+
 pub fn send(tab: BrowserTab, department: Str, answers: [Str] = []) {
   tab.click(department)
   for answer in answers { tab.click(answer) }
@@ -151,6 +153,15 @@ pub fn newest_certificate(tab: BrowserTab) -> List<Text> {
 pub fn is_in_view(tab: BrowserTab, selector: Str, height: Int) -> Bool {
   box = tab.bounding_box(css(selector))
   box.y > -1.0 and box.y + box.height < F64(height) + 1.0
+}
+
+// Nothing on the page, or under "New case", makes a move or goes back to day 1.
+pub fn check_case_is_closed(tab: BrowserTab) {
+  expect tab.count(css(".folder")) == 0 and not tab.is_visible("Retry this case")
+  expect tab.texts(css("nav button")) == ["How to play", "New case"]
+  tab.click("New case")
+  expect tab.texts(css("dialog footer button")) == ["Cancel"]
+  tab.click("Cancel")
 }
 
 pub fn open_by_number(tab: BrowserTab, number: Str) {

@@ -1,7 +1,8 @@
 import test_tabs { BrowserTab, css, open_tab, role, wait }
 import ../helpers {
-  become, befriend, card, case_save, date, days_on_fax, follow_route, get_as_far_as_census,
-  ink_on_fax, ink_on_floor, load, open_on, send, wait_days,
+  become, befriend, card, career_253, case_save, check_case_is_closed, date, days_on_fax,
+  follow_route, get_as_far_as_census, ink_on_fax, ink_on_floor, load, next_case, open_on,
+  saved_game, send, standing, tin, wait_days,
 }
 import ../rules/departments { Department }
 
@@ -79,6 +80,27 @@ test "a slow win meets expectations, leaves nothing to shred, and is retried wit
   expect tab.texts(css(".boxes ~ .pencil")) == ["They insist on “Three”."]
   tab.click("Census")
   expect tab.is_checked("Three") and tab.count(css(".boxes ~ .pencil")) == 0
+}
+
+test "a case that's won is closed, and going on brings 20 biscuits just once" {
+  set_time_limit(120s)
+  tab = career_253(moves: 6)
+  for _ in 0..2 {
+    expect tab.texts(css(".verdict")) == ["Branch 114 was reinstated on day 6, as a wetland."]
+    expect tab.is_visible("14 biscuits left in the tin.") and tin(tab) == "14 biscuits left"
+    check_case_is_closed(tab)
+    tab.reload()
+  }
+
+  tab.double_click(next_case)
+  wait(1s)
+  for _ in 0..2 {
+    expect standing(tab)
+      == ["Case 5253", "Day 1, Monday", "Career 253, case 2 of 5", "34 biscuits left"]
+    expect tab.is_visible("BRANCH 114") and tab.count(css(".friend")) == 0
+    expect (saved_game(tab) else "").contains(`"case_number":5253,"steps":[],"old_notes":[]`)
+    tab.reload()
+  }
 }
 
 // Who issues Nos. 1 to 5 in the first case's own route.
