@@ -3,7 +3,6 @@ import ./game
 import ./printer
 import ./rules/advice
 import ./rules/answers { Answer }
-import ./rules/bureaucracy { Desk }
 import ./rules/career { CareerNumber }
 import ./rules/correspondence { Step }
 import ./rules/departments { Department }
@@ -22,10 +21,6 @@ pub fn enclose(reader: Department, issuer: Department, serial: Int?) {
   var forms = game.paperwork
   forms.enclose(reader, issuer, serial)
   change_shown_game(it => it.fill_in(forms))
-}
-
-pub fn send_form(desk: Desk) {
-  make_move(:send(game.paperwork.form(game.fax.moves, game.branch, desk)))
 }
 
 pub fn make_move(move: Move) { take_step(:move(move)) }

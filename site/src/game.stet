@@ -1,5 +1,9 @@
 // The game as it stands. Only what the player chose is saved, and all of this follows from that.
+import ./rules/answers { Answer, Topic }
+import ./rules/branch { Form }
+import ./rules/bureaucracy { Desk }
 import ./rules/correspondence { Correspondence, secrets }
+import ./rules/departments { Department }
 import ./rules/generator { case_for }
 import ./saving
 
@@ -32,3 +36,14 @@ pub live has_page_two = @fax.sheets.last()?.letter is some(:page_two(_, _))
 pub live can_afford_page_two = @career?.can_afford_page_two() else true
 
 pub live paperwork = @dossier.paperwork
+
+// What a form's boxes hold today, whether or not the player has touched them.
+pub fn answer(reader: Department, topic: Topic) -> Answer {
+  @paperwork.answer(@fax.moves, @branch, reader, topic)
+}
+
+pub fn enclosure(desk: Desk, issuer: Department) -> Int? {
+  @paperwork.enclosure(@branch, desk, issuer)
+}
+
+pub fn form(desk: Desk) -> Form { @paperwork.form(@fax.moves, @branch, desk) }

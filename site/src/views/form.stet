@@ -4,6 +4,7 @@ import ../actions
 import ../game
 import ../printer
 import ../rules/answers { Answer, Topic }
+import ../rules/branch { Form }
 import ../rules/bureaucracy { Desk, Rule }
 import ../rules/departments { Department }
 import ../rules/moves { copy_recipient, days_granted }
@@ -14,10 +15,13 @@ import ./emblems
 pub view Application(desk: Desk) {
   live department = desk.department
 
+  // Maureen reads the very form that's faxed.
+  live form = game.form(desk)
+
   <form
     class="from-{@department.name}"
     aria-label="Application form"
-    on.submit={actions.send_form(desk)}
+    on.submit={actions.make_move(:send(@form))}
   >
     <header>
       <Icon name={emblems.of_department(@department)}/>
@@ -33,7 +37,7 @@ pub view Application(desk: Desk) {
       if rule.demand is :approval(issuer) { <Enclosure desk={desk} rule={rule} issuer={issuer}/> }
     }
     <CarbonCopies reader={@department}/>
-    <Opinion desk={desk}/>
+    <Opinion desk={desk} form={@form}/>
     <button class="primary" aria-disabled={printer.is_busy}>"Fax it to {@department.label}"</button>
   </form>
 }
@@ -46,25 +50,18 @@ fn terms(desk: Desk) -> Text {
 }
 
 view Question(desk: Desk, topic: Topic) {
-  live chosen = game.paperwork.answer(game.fax.moves, game.branch, desk.department, topic)
+  live chosen = game.answer(desk.department, topic)
   live classification = game.branch.classification
-
-  // A click on the box that's ticked already is a choice too, though the browser reports no change.
-  fn confirm(answer: Answer) {
-    if answer == @chosen { actions.declare(desk.department, answer) }
-  }
 
   <fieldset>
     <legend>{topic.label}</legend>
     <div class="boxes">
       for answer in topic.answers() {
         <label>
-          <input
-            type="radio"
+          <Tickbox
             name="answer-{topic.name}"
-            checked={answer == @chosen}
-            on.change={actions.declare(desk.department, answer)}
-            on.click={confirm(answer)}
+            is_ticked={answer == @chosen}
+            on.choose={actions.declare(desk.department, answer)}
           />
           <span>{answer.label}</span>
         </label>
@@ -87,13 +84,8 @@ view Question(desk: Desk, topic: Topic) {
 
 view Enclosure(desk: Desk, rule: Rule, issuer: Department) {
   live valid = game.branch.valid_from(issuer)
-  live chosen = game.paperwork.enclosure(game.branch, desk, issuer)
+  live chosen = game.enclosure(desk, issuer)
   live is_excused = game.branch.is_excused(desk, rule)
-
-  // A click on the box that's ticked already is a choice too, though the browser reports no change.
-  fn confirm(choice: Int?) {
-    if choice == @chosen { actions.enclose(desk.department, issuer, choice) }
-  }
 
   <fieldset class="enclosure from-{issuer.name}">
     <legend class.struck={@is_excused}>"{issuer.certificate}, from {issuer.label}"</legend>
@@ -105,14 +97,12 @@ view Enclosure(desk: Desk, rule: Rule, issuer: Department) {
     for serial in @valid {
       certificate = game.branch.certificates.get(serial) else continue
       <label class="slip">
-        <input
-          type="radio"
+        <Tickbox
           name="enclosure-{issuer.name}"
           aria-label="Enclose {wording.number(serial)}"
           aria-describedby="slip-{serial}"
-          checked={@chosen == serial}
-          on.change={actions.enclose(desk.department, issuer, serial)}
-          on.click={confirm(serial)}
+          is_ticked={@chosen == serial}
+          on.choose={actions.enclose(desk.department, issuer, serial)}
         />
         <span id="slip-{serial}">
           <b>"{wording.number(serial)}, through day {certificate.last_day()}. "</b>
@@ -122,18 +112,27 @@ view Enclosure(desk: Desk, rule: Rule, issuer: Department) {
     }
     if not @valid.is_empty() {
       <label class="nothing">
-        <input
-          type="radio"
+        <Tickbox
           name="enclosure-{issuer.name}"
           aria-label="Enclose nothing from {issuer.label}"
-          checked={@chosen is none}
-          on.change={actions.enclose(desk.department, issuer, none)}
-          on.click={confirm(none)}
+          is_ticked={@chosen is none}
+          on.choose={actions.enclose(desk.department, issuer, none)}
         />
         "Enclose nothing"
       </label>
     }
   </fieldset>
+}
+
+// A click on the box that's ticked already is a choice too, though the browser reports no change.
+view Tickbox(is_ticked: Bool, on.choose, ...input) {
+  <input
+    type="radio"
+    checked={is_ticked}
+    on.change={on.choose()}
+    on.click={if is_ticked { on.choose() }}
+    ...
+  />
 }
 
 fn ways_round(desk: Desk, rule: Rule) -> Text {
@@ -157,10 +156,8 @@ view CarbonCopies(reader: Department) {
   }
 }
 
-// What Maureen makes of the form that the Fax button would send.
-view Opinion(desk: Desk) {
-  live form = game.paperwork.form(game.fax.moves, game.branch, desk)
-  live mistakes = opinion.mistakes(desk, game.branch, @form, game.notes)
+view Opinion(desk: Desk, form: Form) {
+  live mistakes = opinion.mistakes(desk, game.branch, form, game.notes)
 
   <div class="opinion" class.bounces={not @mistakes.is_empty()} role="status">
     <p class="caption">"Maureen's opinion"</p>
