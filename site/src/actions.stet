@@ -10,6 +10,7 @@ import ./rules/generator { CaseNumber }
 import ./rules/moves { Move }
 import ./rules/saved { Saved }
 import ./saving { change_shown_game }
+import ./scrolling
 
 pub fn declare(reader: Department, answer: Answer) {
   var forms = game.paperwork
@@ -38,7 +39,7 @@ fn take_step(step: Step) {
   (rules, before) = (game.bureaucracy, game.branch)
   if change_shown_game(it => it.take_step(rules, before, step)) {
     printer.hold_line()
-    show_fax()
+    scrolling.show_fax()
   }
 }
 
@@ -61,13 +62,6 @@ fn start(change: pure fn(edit Saved)) {
   printer.free_line()
   if change_shown_game(change) and game.career is not none {
     printer.hold_line()
-    show_fax()
+    scrolling.show_fax()
   }
-}
-
-fn show_fax() {
-  Window.scroll("roll", 0, 0)
-
-  // The end of a career brings itself into view instead.
-  if not game.is_career_over { Window.scroll_into_view("machine") }
 }

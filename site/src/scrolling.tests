@@ -1,9 +1,9 @@
 // Measures what the page brings into view.
 import test_tabs { BrowserTab, css, open_tab, wait }
 import ./helpers {
-  career_253, career_save, is_in_view, load, make_move, press, saved_game, send, wait_days,
+  career_253, career_save, is_in_view, load, make_move, open_on, press, saved_game, send, wait_days,
 }
-import ./rules/generator { case_for }
+import ./rules/generator { CaseNumber, case_for }
 
 with test_tabs
 
@@ -88,4 +88,14 @@ test "a reload shows an end that the tab slept through, and otherwise keeps the 
   tab.reload()
   wait(1s)
   check_end_is_in_view(tab, 760)
+}
+
+test "the keyboard goes to the win of a case, but to the ledger if that also ends a career" {
+  set_time_limit(120s)
+  (number, eaten, heading): (CaseNumber, List<Int>, Str) =
+    each((4253, [5], ".ending h2"), (8253, [6, 8, 10, 12, 12], ".ledger h2"))
+  route = case_for(number).route
+  tab = open_on(career_save(253, eaten, route[..route.size - 1]))
+  make_move(tab, route[route.size - 1])
+  expect tab.is_visible("You exist.") and tab.is_focused(css(heading))
 }

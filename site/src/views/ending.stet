@@ -2,6 +2,7 @@ import ../actions
 import ../game
 import ../printer
 import ../rules/career { ration }
+import ../scrolling
 import ../words/gossip
 import ../words/wording
 
@@ -11,7 +12,7 @@ pub view Ending(pay_day: Int, on.new_case) {
 
   <section class="ending" aria-label="Reinstatement">
     <p class="caption">"Head Office regrets to confirm"</p>
-    <h2 tabindex="-1" autofocus={not game.is_career_over}>"You exist."</h2>
+    <h2 tabindex="-1" autofocus={scrolling.focused_card == :ending}>"You exist."</h2>
     <p class="verdict">
       "Branch 114 was reinstated on day {pay_day}, as {game.branch.classification.label}."
     </p>
