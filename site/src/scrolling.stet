@@ -23,5 +23,5 @@ task show_ledger {
 
   // In a window that's too short for all of it, the heading is what has to be seen.
   Window.scroll_into_view("ledger")
-  Window.scroll_into_view("ledger-heading")
+  Window.scroll_into_view("heading-ledger")
 }

@@ -1,20 +1,10 @@
 .ending {
-  display: grid;
-  justify-items: center;
-  gap: 12px;
+  --verdict: var(--approved);
+  --heading-size: 46px/1;
   padding: 32px 28px;
   /* The stamp starts out wider than a phone. */
   overflow: clip;
-  outline: 5px double var(--approved);
-  outline-offset: -14px;
-  text-align: center;
-  background: #fffdf7;
 }
-
-p { margin: 0 }
-.caption { color: var(--approved) }
-h2 { margin: 0; outline: 0; font: italic 700 46px/1 var(--font-heading) }
-.verdict { font: 17px/1.35 var(--font-heading) }
 
 .seal {
   margin: 10px 0;
@@ -29,13 +19,8 @@ h2 { margin: 0; outline: 0; font: italic 700 46px/1 var(--font-heading) }
   animation: stamp 0.3s 0.7s ease-in backwards;
 }
 
-dl { display: grid; gap: 0; width: 100%; margin: 0; font: 13px/1.3 var(--typewriter) }
-dl div { display: flex; justify-content: space-between; gap: 12px; padding: 6px 0; border-bottom: 1px dotted #b3aa95 }
-dt { text-align: start; color: inherit }
-dd { margin: 0; font-weight: 700 }
-
+dt { text-align: start }
 .appraisal { font: italic 16px/1.3 var(--font-heading); color: var(--biro) }
 .leftovers { font: 700 14px/1.3 var(--typewriter) }
 
 @keyframes stamp { from { scale: 3; opacity: 0 } }
-.row { justify-content: center }

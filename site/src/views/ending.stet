@@ -2,17 +2,21 @@ import ../actions
 import ../game
 import ../printer
 import ../rules/career { ration }
-import ../scrolling
 import ../words/gossip
 import ../words/wording
+import ./end_card { EndCard }
 
 pub view Ending(pay_day: Int, on.new_case) {
   live declared = game.branch.certificates.flat_map(certificate => certificate.answers)
   live untruths = Set.of(@declared.filter(answer => answer != answer.topic.truth())).size
 
-  <section class="ending" aria-label="Reinstatement">
-    <p class="caption">"Head Office regrets to confirm"</p>
-    <h2 tabindex="-1" autofocus={scrolling.focused_card == :ending}>"You exist."</h2>
+  <EndCard
+    card={:ending}
+    class="ending"
+    aria-label="Reinstatement"
+    caption="Head Office regrets to confirm"
+    heading="You exist."
+  >
     <p class="verdict">
       "Branch 114 was reinstated on day {pay_day}, as {game.branch.classification.label}."
     </p>
@@ -25,8 +29,6 @@ pub view Ending(pay_day: Int, on.new_case) {
       <div><dt>"Requests for page two"</dt><dd>{game.fax.page_two_count()}</dd></div>
     </dl>
     <p class="appraisal">{gossip.appraisal(pay_day, game.par)}</p>
-    // These buttons appear where the Fax button was, so they mustn't take the rest of a double
-    // click.
     if game.career is some(career) {
       <p class="leftovers">"{wording.biscuits(career.tin())} left in the tin."</p>
       if not game.is_career_over {
@@ -42,5 +44,5 @@ pub view Ending(pay_day: Int, on.new_case) {
         <button disabled={printer.is_busy} on.click={actions.try_again()}>"Retry this case"</button>
       </div>
     }
-  </section>
+  </EndCard>
 }

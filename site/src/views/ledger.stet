@@ -2,15 +2,20 @@
 import ../actions
 import ../printer
 import ../rules/career { Career, case_in }
-import ../scrolling
 import ../words/wording
+import ./end_card { EndCard }
 
 pub view Ledger(career: Career, on.new_career) {
-  <section id="ledger" class="ledger" class.lost={career.is_lost()} aria-label="End of career">
-    <p class="caption">"Career {career.number} is over"</p>
-    <h2 id="ledger-heading" tabindex="-1" autofocus={scrolling.focused_card == :ledger}>
+  <EndCard
+    card={:ledger}
+    class="ledger"
+    class.lost={career.is_lost()}
+    aria-label="End of career"
+    caption="Career {career.number} is over"
+    heading={
       if career.is_lost() { "The staff have gone home." } else { "You exist, five times over." }
-    </h2>
+    }
+  >
     <p class="outcome">
       if career.score() is some(score) {
         "Your score is " <b>{score}</b> ", for the {wording.biscuits(score)} left."
@@ -26,7 +31,6 @@ pub view Ledger(career: Career, on.new_career) {
         </div>
       }
     </dl>
-    // These appear where the Fax button was, so they mustn't take the rest of a double click.
     <div class="row">
       <button
         class="primary"
@@ -37,5 +41,5 @@ pub view Ledger(career: Career, on.new_career) {
       </button>
       <button disabled={printer.is_busy} on.click={on.new_career()}>"New career"</button>
     </div>
-  </section>
+  </EndCard>
 }
