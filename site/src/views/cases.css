@@ -1,4 +1,12 @@
-.cases { width: min(36rem, 100vw - 24px); scroll-padding-bottom: 124px; background: var(--paper) }
+.cases {
+  /* This is what Stet's look gives a dialog. */
+  --dialog-padding: 24px;
+  /* On a narrow touch screen, Restart and Cancel take two rows. This has the margin above them. */
+  --tallest-footer: 124px;
+  width: min(36rem, 100vw - 24px);
+  scroll-padding-bottom: var(--tallest-footer);
+  background: var(--paper);
+}
 
 h2 { outline: 0; font: 700 24px/1.2 var(--font-heading) }
 
@@ -24,5 +32,5 @@ h3 { margin: 0; font: 700 19px/1.2 var(--font-heading) }
 .resume { display: flex; flex-wrap: wrap; align-items: center; gap: 4px 12px }
 .resume p { flex: 1 1 240px }
 
-/* Restart and Cancel stay in reach under a long list of scores. */
-footer { position: sticky; bottom: -24px; z-index: 3; margin-block: 4px -12px; padding-block: 12px; background: var(--paper) }
+/* Restart and Cancel stay in reach under a long list of scores, flush with the dialog's edge. */
+footer { position: sticky; bottom: calc(-1 * var(--dialog-padding)); z-index: 3; margin-block: 4px -12px; padding-block: 12px; background: var(--paper) }
