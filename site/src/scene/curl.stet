@@ -1,7 +1,7 @@
 // The path that the paper takes across the floor. It's traced in three dimensions, as a row of
 // narrow strips, so that it can stand up in curls and show its back.
 import math { tau }
-import ../views/ring { Point, outline }
+import ../geometry { Point, outline }
 
 const strip_length = 11.0
 const half_width = 19.0

@@ -1,6 +1,7 @@
 // The pinboard, which shows whose certificate each department wants.
 import icons { Icon }
 import ../game
+import ../geometry
 import ../rules/bureaucracy { Desk, Rule }
 import ../rules/departments { Department }
 import ../words/wording
@@ -111,7 +112,7 @@ view CarbonCopy(desk: Desk) {
 }
 
 view Thread(arrow: Arrow) {
-  <polyline points={ring.outline(arrow.points[..arrow.points.size - 1])}/>
+  <polyline points={geometry.outline(arrow.points[..arrow.points.size - 1])}/>
   <path
     d="M 1 0 L -11 -5.5 L -11 5.5 Z"
     transform="translate({arrow.tip.x} {arrow.tip.y}) rotate({arrow.degrees})"

@@ -1,7 +1,6 @@
 // Where the cards and strings go on the pinboard.
 import math { tau }
-
-pub data Point { x: F64, y: F64 }
+import ../geometry { Point, between, distance }
 
 pub data Ring {
   width: F64,
@@ -63,21 +62,6 @@ pub fn Ring.covers(self, card: Point, point: Point, margin: F64 = 2.0) -> Bool {
 
 pub fn Ring.holds(self, point: Point, margin: F64) -> Bool {
   margin < point.x < @width - margin and margin < point.y < @height - margin
-}
-
-pub fn is_near(one: Point, other: Point, reach: F64) -> Bool {
-  (dx, dy) = (one.x - other.x, one.y - other.y)
-  dx * dx + dy * dy < reach * reach
-}
-
-pub fn distance(one: Point, other: Point) -> F64 { (one.x - other.x).hypot(one.y - other.y) }
-
-fn between(start: Point, end: Point, share: F64) -> Point {
-  Point { x: start.x + (end.x - start.x) * share, y: start.y + (end.y - start.y) * share }
-}
-
-pub fn outline(points: [Point]) -> Text {
-  points.map(point => "{point.x.to_fixed(1)},{point.y.to_fixed(1)}").join(" ")
 }
 
 pub fn wide(count: Int) -> Ring {

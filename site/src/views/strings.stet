@@ -1,6 +1,7 @@
 // Which strings a pinboard has, and the way that each one goes.
+import ../geometry { Point, distance, is_near }
 import ../rules/bureaucracy { Bureaucracy, Desk, Rule }
-import ./ring { Arrow, Detour, Point, Ring, distance, is_near }
+import ./ring { Arrow, Detour, Ring }
 
 // A demand that can be waived has a badge on its string.
 pub table Kind | sag: F64 {

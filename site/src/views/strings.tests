@@ -1,7 +1,7 @@
 // These measure what's drawn for themselves, and take only the cards' places from the code.
 import math { tau }
 import ../rules/generator { CaseNumber, case_for }
-import ./ring { Point, narrow, wide }
+import ./ring { narrow, wide }
 
 // How far a card's tilt, pin and heart, or its frame when it's selected, can stick out.
 const trimmings = 11.0
