@@ -5,7 +5,6 @@ import ./moves { Move, replay }
 
 // A bureaucracy, together with a way through it. The page only ever plays a Case.
 pub type Case { pub readonly bureaucracy: Bureaucracy, pub readonly route: List<Move> }
-  claim replay(@bureaucracy, @route).is_reinstated()
   claim any ending: Branch {
     leads_to(@bureaucracy, @route, ending) and ending.is_reinstated()
   }

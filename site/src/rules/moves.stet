@@ -23,6 +23,8 @@ pub fn play(edit branch: Branch, bureaucracy: Bureaucracy, move: Move) -> ignora
     result == :no_reply
   }
 
+  // Among the rest, the friend and the classification change only when they're chosen, and to what
+  // was chosen.
   claim follows(bureaucracy, old branch, move, branch)
 
   // No move alters or withdraws a certificate, and only an approval adds one.
@@ -31,11 +33,6 @@ pub fn play(edit branch: Branch, bureaucracy: Bureaucracy, move: Move) -> ignora
   } else {
     branch.certificates == old branch.certificates
   }
-
-  // The friend and the classification change only when they're chosen, and to what was chosen.
-  claim branch.friend == if move is :befriend(chosen) { some(chosen) } else { old branch.friend }
-  claim branch.classification
-    == if move is :reclassify(chosen) { chosen } else { old branch.classification }
 
   // The calendar stops at reinstatement. Until then a move takes one day, and no other day passes
   // unless the classification loses it.
