@@ -33,7 +33,7 @@ test "the official procedure wins a career, and eats one for each of its days" {
   check_winnable(each(0, 5, 253, 435, 771, 999))
 }
 
-// The ticket's rules, kept by taking biscuits out of a tin one at a time.
+// A career's rules, kept by taking biscuits out of a tin one at a time.
 data Pantry { tin: Int = 20, eaten: List<Int> = [0], is_paid: Bool = false }
 
 fn Pantry.eat_one(edit self) {

@@ -1,5 +1,6 @@
 // Looks for a route to reinstatement. This is a beam search, so it can miss a route, and one that
-// it finds needn't be the shortest. Nothing trusts it: Case.checked replays whatever it proposes.
+// it finds needn't be the shortest. Nothing trusts it. Whatever it proposes is replayed, by
+// Case.checked for a case's own route, and by `prefer` in advice.stet for page two's.
 import ./answers { Answer }
 import ./branch { Branch }
 import ./bureaucracy { Bureaucracy }
