@@ -29,17 +29,15 @@ fn reading_of(game: Saved, damage_found: Damage?) -> Reading {
   Reading { game: with_rescued(game, found.rescued), has_notice: found.has_notice }
 }
 
-live reading = reading_of(@slot.value, @damage)
-
-pub live current = @reading.game
-pub live shows_unreadable_notice = @reading.has_notice
+pub live current = reading_of(@slot.value, @damage).game
+pub live shows_unreadable_notice = @damage?.has_notice else false
 
 type StaleTab {}
 
 // A tab that has been asleep may be showing a game that another has since changed or replaced. What
 // the player did was meant for the one shown, so the tab only catches up, and this returns false.
 pub fn change_shown_game(change: pure fn(edit Saved)) -> ignorable Bool {
-  shown = @reading
+  shown = Reading { game: @current, has_notice: @shows_unreadable_notice }
   @slot.read_again()
   @scores_alone.read_again()
   damage_now = @damage
